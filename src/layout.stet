@@ -1,0 +1,45 @@
+// Finds the banners and the paragraphs among a draft's lines.
+import unicode
+import ./markings
+
+// A run of lines, counted from 0. It stops before `end`.
+pub data Span { start: Size, end: Size } where start < end
+
+// `banners` has the lines that hold the top and the bottom banner, either of which may be missing.
+pub data Layout { banners: List<Size>, paragraphs: List<Span> }
+
+pub fn is_blank(line: Str) -> Bool { unicode.trim(line).is_empty() }
+
+pub fn is_like_banner(line: Str) -> Bool { markings.banner_level(unicode.trim(line)) is not none }
+
+fn find_banners(lines: [Str]) -> List<Size> {
+  first = lines.find_where(line => not is_blank(line)) else return []
+  last = lines.find_last_where(line => not is_blank(line)) else return []
+  var banners = List<Size>()
+  if is_like_banner(lines[first]) { banners.push(first) }
+
+  // Without a blank line above it, the word SECRET might be the end of the last sentence, and
+  // replacing it would change what the officer wrote.
+  if last > first and is_like_banner(lines[last]) and is_blank(lines[last - 1]) {
+    banners.push(last)
+  }
+
+  banners
+}
+
+// A paragraph starts after a blank line, and at any line that begins with a portion marking.
+pub fn Layout.of(lines: [Str]) -> Layout {
+  banners = find_banners(lines)
+  var paragraphs = List<Span>()
+  for at, line in lines {
+    if is_blank(line) or banners.has(at) { continue }
+    starts_anew = markings.starts_like_portion(unicode.trim(line))
+    if not starts_anew and edit paragraphs.last() is some(above) and above.end == at {
+      above.end = at + 1
+    } else {
+      paragraphs.push(Span { start: at, end: at + 1 })
+    }
+  }
+
+  Layout { banners, paragraphs }
+}
