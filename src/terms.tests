@@ -1,0 +1,74 @@
+fn found(listed: [Str], text: Str) -> List<Text> {
+  terms = TermList.new(listed.map(each_text => Term { text: each_text, level: :secret }))
+  terms.found_in(text).map(term => term.text)
+}
+
+test "a term is found however it's typed" {
+  text = each(
+    "Blue Heron",
+    "the BLUE HERON's nest",
+    "(blue\r\n   heron)",
+    "blue-heron",
+    "_blue_heron_",
+    "Blue\u{a0}H\u{e9}ron",
+    "blue he\u{301}r\u{ad}o\u{200b}n",
+    "\u{ff22}lue heron",
+    "Blue Heron\u{2122}",
+    "在Blue Heron附近",
+  )
+  expect found(["Blue Heron"], text) == ["Blue Heron"]
+  expect found(["Straße", "夜鷹"], "STRASSE 作戦夜鷹は") == ["Straße", "夜鷹"]
+}
+
+test "part of a word isn't a term" {
+  expect found(["ace", "unit 7"], "Peace, aces and unit 77") == []
+  expect found([], "anything") == []
+}
+
+test "a term doesn't hide another that overlaps it" {
+  expect found(["a b c", "b", "c d"], "a b c d b") == ["b", "a b c", "c d"]
+}
+
+test "a term that's listed twice needs the higher level" {
+  listed = [
+    Term { text: "kite", level: :confidential },
+    Term { text: "KITE", level: :top_secret },
+    Term { text: "Kite", level: :secret },
+  ]
+  expect TermList.new(listed).found_in("kite") == [listed[1]]
+}
+
+test "a term that could never be found is refused" {
+  expect found([each("", " ", "--")], "") fails :has_no_words(_)
+}
+
+table Word | text: Str {
+  a        | "a"
+  b        | "b"
+  ab       | "ab"
+}
+
+table Gap | text: Str {
+  space   | " "
+  line    | "\n  "
+  comma   | ", "
+}
+
+test "the search finds what comparing word by word does" (
+  phrases: List<(Word, List<Word>)>,
+  words: List<(Word, Gap)>,
+) {
+  var listed = List<Text>(), expected = Set<Text>()
+  plain = words.map(((word, _)) => word)
+  for (first, rest) in phrases {
+    phrase = [first] + rest.first_items(2)
+    text = phrase.map(word => word.text).join(" ")
+    listed.push(text)
+    for at in 0..plain.size {
+      if plain[at..].first_items(phrase.size) == phrase { _ = expected.add(text) }
+    }
+  }
+
+  paragraph = words.map(((word, gap)) => word.text.upper_ascii() + gap.text).join("")
+  expect found(listed.map(text => text[..]), paragraph).sorted() == expected.keys().sorted()
+}
