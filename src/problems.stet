@@ -1,0 +1,41 @@
+// What can be wrong with a draft, and how it's put to the officer.
+import unicode
+import ./markings { Marking, Mistake }
+import ./office { Office }
+import ./terms { Term }
+
+pub type Problem =
+  | bad_marking(Mistake)
+  | marked_too_low(Term)
+  | stray_marking(Text)
+  | misplaced_banner
+  | damaged_error_line
+  | unreadable_character
+
+// Keeps an error line short, however much of the draft it's about.
+fn quoted(text: Str) -> Text { "\"{unicode.truncate(text, 30, "...")}\"" }
+
+fn explain(mistake: Mistake, office: Office) -> Text {
+  match mistake {
+    :missing => "Begin this paragraph with a marking: (U), (C), (S) or (TS)."
+    :unknown_level(word) => "{quoted(word)} isn't a level. Use U, C, S or TS."
+    :single_slash => "Put two slashes between the level and its caveats."
+    :unknown_caveat(word) => {
+      names = office.caveats.map(caveat => caveat.name)
+      "{quoted(word)} isn't a caveat. The office has {if names.is_empty() { "none" } else { names.join("/") }}."
+    }
+  }
+}
+
+pub fn Problem.message(self, office: Office) -> Text {
+  match self {
+    :bad_marking(mistake) => explain(mistake, office)
+    :marked_too_low(term) =>
+      "\"{term.text}\" needs a paragraph marked at least ({term.level.short})."
+    :stray_marking(text) => "The paragraph's marking doesn't cover {quoted(text)} in the next line. Start a paragraph there, or reword it."
+    :misplaced_banner => "A banner goes on the first line, or on the last after a blank one. Move or delete this, or join it to its sentence."
+    :damaged_error_line => "The next line has part of an error line. Delete that part."
+    :unreadable_character =>
+      "The next line has a character that was lost. Retype it, and save as UTF-8."
+  }
+}
