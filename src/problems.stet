@@ -8,9 +8,12 @@ pub type Problem =
   | bad_marking(Mistake)
   | marked_too_low(Term)
   | stray_marking(Text)
+  | bad_banner(Mistake)
+  | wrong_banner(Marking)
   | misplaced_banner
   | damaged_error_line
   | unreadable_character
+  | no_paragraphs
 
 // Keeps an error line short, however much of the draft it's about.
 fn quoted(text: Str) -> Text { "\"{unicode.truncate(text, 30, "...")}\"" }
@@ -33,9 +36,13 @@ pub fn Problem.message(self, office: Office) -> Text {
     :marked_too_low(term) =>
       "\"{term.text}\" needs a paragraph marked at least ({term.level.short})."
     :stray_marking(text) => "The paragraph's marking doesn't cover {quoted(text)} in the next line. Start a paragraph there, or reword it."
+    :bad_banner(mistake) => "The banner is wrong. {explain(mistake, office)}"
+    :wrong_banner(banner) =>
+      "The paragraphs add up to {banner.banner_text()}. Mend them, or mend or delete this banner."
     :misplaced_banner => "A banner goes on the first line, or on the last after a blank one. Move or delete this, or join it to its sentence."
     :damaged_error_line => "The next line has part of an error line. Delete that part."
     :unreadable_character =>
       "The next line has a character that was lost. Retype it, and save as UTF-8."
+    :no_paragraphs => "A cable needs at least one paragraph."
   }
 }

@@ -1,4 +1,4 @@
-// Checks a draft against the office's rules.
+// Checks a draft against the office's rules, and makes a cable of one that passes.
 import unicode
 import ./error_lines
 import ./layout { Layout, Span }
@@ -8,6 +8,11 @@ import ./problems { Problem }
 
 // A problem, and the line that it's shown above, counted from 0.
 pub data Finding { line: Size, problem: Problem }
+
+// A draft that has passed. Only `check` makes one.
+pub type Cable { pub readonly banner: Marking, pub readonly text: Text }
+
+pub type Verdict = passed(Cable) | refused(List<Finding>)
 
 // A single letter in brackets that ends a word, as in "DOCUMENT(S)" or "section 3(C)".
 fn is_suffix(before: Str, after_bracket: Str) -> Bool {
@@ -79,16 +84,53 @@ fn line_problem(line: Str, is_banner: Bool) -> Problem? {
   none
 }
 
-pub fn check(text: Str, office: Office) -> List<Finding> {
+// While the paragraphs have errors, mending them may still raise the banner that they need. So one
+// that's higher is only wrong once `is_settled`.
+fn banner_problem(line: Str, needed: Marking, is_settled: Bool, office: Office) -> Problem? {
+  stated = markings.parse_banner(unicode.trim(line), office.caveats) catch mistake {
+    return :bad_banner(mistake)
+  }
+
+  agrees = if is_settled { stated == needed } else { stated.covers(needed) }
+  if agrees { none } else { :wrong_banner(needed) }
+}
+
+fn between_banners(body: [Str], banner: Marking, uses_crlf: Bool) -> Text {
+  newline = if uses_crlf { "\r\n" } else { "\n" }
+  edge = banner.banner_text()
+  joined = body.join("\n")
+  "{edge}{newline}{newline}{joined.trim_suffix("\r")}{newline}{newline}{edge}{newline}"
+}
+
+pub fn check(text: Str, office: Office) -> Verdict {
   lines = text.split('\n').list()
   draft = Layout.of(lines)
-  var findings = List<Finding>()
-  for span in draft.paragraphs { _ = check_paragraph(lines, span, office, edit findings) }
+  if draft.paragraphs.is_empty() {
+    return :refused([Finding { line: 0, problem: :no_paragraphs }])
+  }
+
+  var findings = List<Finding>(), portions = List<Marking>()
+  for span in draft.paragraphs {
+    if check_paragraph(lines, span, office, edit findings) is some(portion) {
+      portions.push(portion)
+    }
+  }
+
   for at, line in lines {
     if line_problem(line, draft.banners.has(at)) is some(problem) {
       findings.push(Finding { line: at, problem })
     }
   }
 
-  findings
+  banner = markings.banner_for(portions, office.caveats)
+  is_settled = findings.is_empty()
+  for at in draft.banners {
+    if banner_problem(lines[at], banner, is_settled, office) is some(problem) {
+      findings.push(Finding { line: at, problem })
+    }
+  }
+
+  if not findings.is_empty() { return :refused(findings) }
+  body = lines[draft.paragraphs[0].start..draft.paragraphs[draft.paragraphs.size - 1].end]
+  :passed(Cable { banner, text: between_banners(body, banner, text.contains("\r\n")) })
 }

@@ -5,7 +5,13 @@ const heron = Term { text: "Blue Heron", level: :secret }
 const nightjar = Term { text: "NIGHTJAR", level: :top_secret }
 
 fn problems_in(text: Str) -> List<(Int, Problem)> {
-  check(text, Office.parse(example)).map(finding => (Int(finding.line), finding.problem))
+  :refused(findings) = check(text, Office.parse(example)) else return []
+  findings.map(finding => (Int(finding.line), finding.problem))
+}
+
+fn saved(text: Str) -> Text? {
+  :passed(cable) = check(text, Office.parse(example)) else return none
+  cable.text
 }
 
 test "every paragraph needs a valid marking" {
@@ -42,4 +48,120 @@ test "a line that can't be saved as it is, is refused" {
   expect problems_in("(U) a\nTOP SECRET\n(U) b") == [(1, :misplaced_banner)]
   expect problems_in("(S) #>> ERROR: a <<#\nb") == [(0, :damaged_error_line)]
   expect problems_in("(U) Blue H\u{fffd}ron") == [(0, :unreadable_character)]
+}
+
+test "a banner that's missing or written another way is corrected" {
+  body = "  (S//NF) a  \nb\n\n\n(U//OC) c"
+  top = each("", "\n", "SECRET//NF/OC\n", "  SECRET//NOFORN/ORCON \n\n\n")
+  bottom = each("", "\n\n", "\n\nSECRET//ORCON/NOFORN", "\n\nSECRET//NF/OC/NF\n\n")
+  expect saved(top + body + bottom) == "SECRET//ORCON/NOFORN\n\n{body}\n\nSECRET//ORCON/NOFORN\n"
+}
+
+test "a draft with CR LF keeps it" {
+  expect saved(each("(C) a\r\nb", "(C) a\r\nb\r\n"))
+    == "CONFIDENTIAL\r\n\r\n(C) a\r\nb\r\n\r\nCONFIDENTIAL\r\n"
+}
+
+test "a banner that disagrees with the paragraphs is refused" {
+  needed = Marking { level: :secret, caveats: ["NOFORN"] }
+  wrong = each("SECRET", "CONFIDENTIAL//NOFORN", "TOP SECRET//NOFORN", "SECRET//NF/OC")
+  expect problems_in("{wrong}\n(S//NF) a\n\nSECRET//NOFORN") == [(0, :wrong_banner(needed))]
+  expect problems_in("SECRET//NOFORN\n(S//NF) a\n\n{wrong}") == [(3, :wrong_banner(needed))]
+  expect problems_in("SECRET//XX\n(S) a") == [(0, :bad_banner(:unknown_caveat("XX")))]
+}
+
+test "the officer isn't told to lower a banner while a paragraph may yet need it" {
+  expect problems_in("SECRET\n(U) Blue Heron") == [(1, :marked_too_low(heron))]
+  expect problems_in("UNCLASSIFIED\n(S) a\n\nb")
+    == [(3, :bad_marking(:missing)), (0, :wrong_banner(Marking { level: :secret }))]
+}
+
+test "a cable needs a paragraph" {
+  expect problems_in(each("", "\n", "SECRET", "SECRET\n\nSECRET\n")) == [(0, :no_paragraphs)]
+}
+
+// The model below works from these numbers, and reads no text.
+table Opening | text: Str      | rank: Int | has_orcon: Bool | has_noforn: Bool {
+  u           | "(U) "         | 0         | false           | false
+  u_nf        | "(U//NOFORN) " | 0         | false           | true
+  c_oc        | "(C//OC) "     | 1         | true            | false
+  s           | " (S) "        | 2         | false           | false
+  s_both      | "(S//NF/OC)\n" | 2         | true            | true
+  ts          | "(TS) "        | 3         | false           | false
+  invalid     | "(S//XX) "     | -1        | false           | false
+}
+
+table Sentence | text: Str          | rank: Int {
+  plain        | "All is quiet."    | 0
+  wrapped      | "All is\nquiet."   | 0
+  house        | "A safe house."    | 1
+  heron        | "See Blue\nHeron." | 2
+}
+
+test "a cable is what a plain model gives, and passes again unchanged" (
+  first: (Opening, Sentence),
+  rest: List<(Opening, Sentence)>,
+  gap: Bool,
+) {
+  all = [first] + rest.first_items(3)
+  body = all
+    .map(((opening, sentence)) => opening.text + sentence.text)
+    .join(if gap { "\n\n" } else { "\n" })
+  if all.any(((opening, sentence)) => opening.rank < sentence.rank) {
+    expect saved(body) is none
+    return
+  }
+
+  highest = all.map(((opening, _)) => opening.rank).max() else panic("there's a paragraph")
+  level = ["UNCLASSIFIED", "CONFIDENTIAL", "SECRET", "TOP SECRET"][highest]
+  caveats = match (
+    all.any(each_one => each_one.0.has_orcon),
+    all.any(each_one => each_one.0.has_noforn),
+  ) {
+    (true, true) => "//ORCON/NOFORN"
+    (true, false) => "//ORCON"
+    (false, true) => "//NOFORN"
+    (false, false) => ""
+  }
+
+  cable = "{level}{caveats}\n\n{body}\n\n{level}{caveats}\n"
+  expect saved(body) == cable
+  expect saved(cable) == cable
+}
+
+table Scrap   | text: Str {
+  newline     | "\n"
+  crlf        | "\r\n"
+  low         | "(U)"
+  high        | "(S//NF)"
+  open        | "(TS/"
+  close       | ")"
+  banner      | "SECRET"
+  accent      | "\u{e9}"
+  space       | "\u{a0}"
+  error_start | "#>> ERROR:"
+  error_end   | "<<#"
+}
+
+test "any jumble is either saved under a high enough banner, or has errors that come out again" (
+  scraps: List<Scrap>,
+) {
+  rules = Office.parse(example)
+  text = error_lines.remove(scraps.map(scrap => scrap.text).join(""))
+  match check(text, rules) {
+    :passed(cable) => {
+      expect not cable.text.contains("#") and not cable.text.contains("(TS")
+      expect cable.text.starts_with("SECRET//NOFORN") == text.contains("(S//NF)")
+      expect saved(cable.text) is not none
+    }
+    :refused(findings) => {
+      notes = findings.map(found => error_lines.Note {
+        line: found.line,
+        message: found.problem.message(rules),
+      })
+
+      expect not notes.is_empty()
+      expect error_lines.remove(error_lines.insert(text, notes)) == text
+    }
+  }
 }
