@@ -1,10 +1,11 @@
 // cablemark: opens a cable in the officer's editor, and saves it once its markings are right.
 import cli
 import exec
-import file_changes
+import file_changes { Snapshot }
 import io
 import settings
 import system
+import ./backup { Backup }
 import ./office { Office }
 import ./session
 
@@ -13,9 +14,12 @@ import ./session
 data Options {
   cable: cli.File,
   office: cli.File?,  // the office's caveats and sensitive terms (default: $CABLEMARK_OFFICE)
+  draft: cli.File?,   // start from this file's text in place of the cable's
 }
 
-Options is cli.Cli { cable as "CABLE", office as "--office FILE" }
+Options is cli.Cli {
+  cable as "CABLE", office as "--office FILE", draft as "--from FILE"
+}
 
 data NoOffice {}
 
@@ -24,25 +28,16 @@ fn load_office(options: Options) -> Office {
   Office.parse(io.read(file))
 }
 
-fn edit_cable(options: Options) {
-  rules = load_office(options)
-  path = options.cable.path()
-  before = file_changes.snapshot(path)
-  start = if before.bytes is some(bytes) {
-    bytes.utf8() else fail io.error(path, :not_utf8)
-  } else {
-    ""
-  }
-
-  // The draft stays beside the cable, so that its text never reaches a shared temporary folder.
-  folder: Path = "{options.cable.setting().parent_folder()}"
-  cable = session.edit_until_passed(session.own_text(start), rules, folder)
-  before.replace_if_unchanged(path, cable.text)
-  Console.print("Saved {options.cable.text()} as {cable.banner.banner_text()}")
+fn starting_text(options: Options, before: Snapshot) -> Text {
+  if options.draft is some(draft) { return io.read_text(draft.path()) }
+  bytes = before.bytes else return ""
+  bytes.utf8() else fail io.error(options.cable.path(), :not_utf8)
 }
 
+fn tell(message: Str) { io.print_error("cablemark: {message}") }
+
 fn report(exit_code: u8, message: Str) -> u8 {
-  io.print_error("cablemark: {message}")
+  tell(message)
   exit_code
 }
 
@@ -58,8 +53,8 @@ fn describe(status: exec.ExitStatus) -> Text {
 fn report_stop(stop: session.Stop) -> u8 {
   match stop {
     :emptied => report(1, "not saved: the draft is empty")
-    :unchanged(notes) =>
-      report(1, "not saved: the draft still has {notes.size.with_noun("error", "errors")}")
+    :unchanged(count) =>
+      report(1, "not saved: the draft still has {count.with_noun("error", "errors")}")
     :no_editor => report(2, "set VISUAL or EDITOR to your editor")
     :editor_failed(status, none) => report(1, "not saved: {describe(status)}")
     :editor_failed(status, some(file)) =>
@@ -67,18 +62,52 @@ fn report_stop(stop: session.Stop) -> u8 {
   }
 }
 
+fn tell_where_text_is(kept: Backup) {
+  if kept.failure is some(failure) {
+    tell("your text is printed here, since it couldn't be kept in a file: {failure}")
+    Console.print(kept.text)
+  } else if kept.file is some(file) {
+    tell("your text is in {file}. To go on with it, name that after --from")
+  }
+}
+
+fn edit_cable(options: Options) -> u8 {
+  rules = load_office(options)
+  path = options.cable.path()
+  before = file_changes.snapshot(path)
+  var kept = Backup.new(path, session.own_text(starting_text(options, before)))
+
+  // The draft stays beside the cable, so that its text never reaches a shared temporary folder.
+  folder: Path = "{options.cable.setting().parent_folder()}"
+  {
+    cable = session.edit_until_passed(edit kept, rules, folder)
+    before.replace_if_unchanged(path, cable.text)
+    Console.print("Saved {options.cable.text()} as {cable.banner.banner_text()}")
+  } catch e {
+    exit_code = match e {
+      session.Stop(stop) => report_stop(stop)
+      io.Error { reason: :changed, .. } =>
+        report(1, "not saved: someone else changed the cable. Add their changes to your text first")
+      io.Error(failure) => report(2, "{failure}")
+    }
+
+    tell_where_text_is(kept)
+    return exit_code
+  }
+
+  kept.discard() catch e { tell("a copy of the draft is left: {e}") }
+  0
+}
+
 fn main() -> u8 {
   system.private_file_modes()
   options = cli.read<Options>("cablemark") catch e { return cli.report(e) }
   edit_cable(options) catch e {
-    return match e {
-      session.Stop(stop) => report_stop(stop)
+    match e {
       NoOffice(_) => report(2, "name the office's file with --office or CABLEMARK_OFFICE")
       office.Invalid(invalid) => report(2, "the office's file is wrong: {invalid.reason}")
       settings.Invalid(invalid) => report(2, "{invalid}")
       io.Error(failure) => report(2, "{failure}")
     }
   }
-
-  0
 }

@@ -1,6 +1,9 @@
 // These tests run the real main on a simulated machine, with a scripted officer at the editor.
 import tasks
-import server/scenarios { CommandResult, main_host, read_file, run_command, write_file }
+import server/scenarios {
+  set_disk_fault, start_command, wait_for, CommandResult, main_host, read_file, run_command,
+  write_file,
+}
 
 const example: [u8] = embed "../example/office.json"
 
@@ -133,5 +136,72 @@ test "there has to be an editor" with scenarios {
   with_officer([], settings: [], () => {
     expect run_command("out/c --office office.json")
       == failure(2, "set VISUAL or EDITOR to your editor")
+  })
+}
+
+fn kept_in(file: Str) -> Text {
+  "cablemark: your text is in {file}. To go on with it, name that after --from\n"
+}
+
+test "an officer who gives up can go on later, and no earlier draft is overwritten" with scenarios {
+  with_officer(["a", "#>> ERROR: x <<#\nb", "b", "(S) a"], () => {
+    write_file("out/c.draft-1", "earlier")
+    stderr = "cablemark: not saved: the draft still has 1 error\n" + kept_in("out/c.draft-2")
+    expect run_command("out/c") == CommandResult { exit_code: 1, stderr }
+    expect read_file("out/c.draft-1") == "earlier" and read_file("out/c.draft-2") == "b"
+    expect read_file("out/c") is none
+
+    expect run_command("out/c --from out/c.draft-2").exit_code == 0
+    expect read_file("shown/4") == "b"
+    expect read_file("out/c") == secret_cable
+    expect files_beside_cable() == ["c", "c.draft-1", "c.draft-2"]
+  })
+}
+
+test "an edit outlasts a later one that's emptied or whose editor fails" with scenarios {
+  is_emptied = each(true, false)
+  with_officer(["a"], () => {
+    write_file(if is_emptied { "typed/2" } else { "fails/2" }, "")
+    outcome = run_command("out/c")
+    expect outcome.exit_code == 1 and outcome.stderr.ends_with(kept_in("out/c.draft-1"))
+    expect read_file("out/c.draft-1") == "a"
+  })
+}
+
+test "an edit outlasts a power cut while the draft is open again" with scenarios {
+  with_officer(["a"], () => {
+    _ = start_command("out/c")
+    wait_for(10s, () => read_file("shown/2") is not none)
+    main_host().power_loss()
+    expect read_file("out/c.draft-1") == "a"
+    expect read_file("out/c") is none
+  })
+}
+
+test "when two officers edit one cable at once, neither loses any text" with scenarios {
+  with_officer(["(S) a", "(U) b"], () => {
+    write_file("out/c", "(U) old")
+    first = start_command("out/c")
+    _ = tasks.sleep(500ms)
+    second = start_command("out/c")
+    expect first.wait_for_exit(1m) == 0 and second.wait_for_exit(1m) == 1
+    expect second.stderr()
+      == "cablemark: not saved: someone else changed the cable. Add their changes to your text first\n"
+        + kept_in("out/c.draft-1")
+    expect read_file("out/c") == secret_cable
+    expect read_file("out/c.draft-1") == "(U) b"
+  })
+}
+
+test "text that a full disk won't take is printed" with scenarios {
+  with_officer(["(S) a"], () => {
+    write_file("out/c", "(U) old")
+    process = start_command("out/c")
+    _ = tasks.sleep(500ms)
+    set_disk_fault(:full)
+    expect process.wait_for_exit(1m) == 2
+    expect process.stdout() == "(S) a\n"
+    expect process.stderr().contains("your text is printed here")
+    expect read_file("out/c") == "(U) old"
   })
 }

@@ -1,0 +1,44 @@
+// Keeps the officer's latest text in a file beside the cable, until the cable itself is saved.
+import io
+
+pub type Backup {
+  cable: Path,
+  pub readonly text: Text,
+  // Another run may be editing the same cable, so each run takes a name of its own.
+  pub readonly file: Path? = none,
+  // Why `text` is only in memory, if it is.
+  pub readonly failure: io.Error? = none,
+}
+
+// `start` came from a file, so it needs no backup.
+pub fn Backup.new(cable: Path, start: Str) -> Backup { Backup { cable, text: start } }
+
+fn save_under_free_name(cable: Path, text: Str) -> Path {
+  var number = 0
+  loop {
+    number += 1
+    file: Path = "{cable}.draft-{number}"
+    io.save_new(file, text) catch io.Error { reason: :exists, .. } { continue }
+    return file
+  }
+}
+
+fn Backup.write(edit self) {
+  if @file is some(file) {
+    io.save(file, @text)
+  } else {
+    @file = save_under_free_name(@cable, @text)
+  }
+}
+
+// A failure doesn't end the session, since saving the cable may still work.
+pub fn Backup.keep(edit self, text: Str) {
+  if text == @text and @failure is none { return }
+  @text = text
+  @failure = none
+  @write() catch e { @failure = e }
+}
+
+pub fn Backup.discard(self) {
+  if @file is some(file) { io.remove(file) }
+}
