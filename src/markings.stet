@@ -76,13 +76,14 @@ pub fn parse_portion(text: Str, order: [Caveat]) -> (Marking, Str) {
   (Marking { level, caveats: parse_caveats(after_slash, order) }, rest)
 }
 
-// Whether `text` begins with what's meant as a portion marking, even if its caveats are wrong.
+// Whether `text` begins with what's meant as a portion marking, even a mistyped one. Taking that
+// for ordinary text would leave its level out of the banner.
 pub fn starts_like_portion(text: Str) -> Bool {
   opened = text.strip_prefix("(") else return false
-  Level.all.any(level => {
-    opened.strip_prefix(level.short) is some(rest)
-      and (rest.starts_with(")") or rest.starts_with("/"))
-  })
+  if opened.starts_with("c)") { return false }  // This is far likelier to be an item in a list.
+  (inside, _) = opened.cut(')')
+  word = inside.cut('/').0.trim()
+  Level.all.any(level => word.equals_no_case_ascii(level.short) or word == level.title)
 }
 
 // Returns the level of a line that's meant as a banner, even if its caveats are wrong.

@@ -41,7 +41,10 @@ test "a banner reads back as it's printed" (level: Level, first: Bool, second: B
 
 test "a mistyped marking is told apart from ordinary text" {
   expect starts_like_portion(each("(U)", "(TS) a", "(S/NF) a", "(C//BOGUS"))
-  expect not starts_like_portion(each("", "(", "(S", "(See above)", "(c) third", "S)"))
+  expect starts_like_portion(
+    each("(s) a", "(ts) a", "(c//nf) a", "(SECRET) a", "( S ) a", "(S //NF)", "(S")
+  )
+  expect not starts_like_portion(each("", "(", "(See above)", "(c) third", "(secret)", "S)"))
   expect banner_level(each("SECRET", "SECRET/NF", "SECRET//BOGUS")) == :secret
   expect banner_level(each("", "secret", "SECRETARY", "SECRET TALKS")) is none
 }

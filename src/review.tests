@@ -43,6 +43,12 @@ test "a marking inside a paragraph has to be covered by the paragraph's" {
   expect problems_in("(U) THE DOCUMENT(S) IN SECTION 3(C) (SEE BELOW)") == []
 }
 
+test "a mistyped marking doesn't pass as part of the paragraph above" {
+  expect problems_in("(U) a\n(s) b") == [(1, :bad_marking(:unknown_level("s")))]
+  expect problems_in("(U) a (SECRET) b") == [(0, :stray_marking("(SECRET)"))]
+  expect problems_in("(U) The officer(s) will\n(a) go,\n(b) see and\n(c) report.") == []
+}
+
 test "a line that can't be saved as it is, is refused" {
   expect problems_in("(S) THIS IS\nSECRET") == [(1, :misplaced_banner)]
   expect problems_in("(U) a\nTOP SECRET\n(U) b") == [(1, :misplaced_banner)]
