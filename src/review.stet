@@ -16,8 +16,8 @@ pub type Verdict = passed(Cable) | refused(List<Finding>)
 
 // A single letter in brackets that ends a word, as in "DOCUMENT(S)" or "section 3(C)".
 fn is_suffix(before: Str, after_bracket: Str) -> Bool {
-  before.bytes.last() is some(byte)
-    and (byte.is_letter() or byte.is_digit())
+  before.char_list().last() is some(c)
+    and (unicode.is_letter(c) or c.is_digit())
     and after_bracket.get(1) == ')'
 }
 

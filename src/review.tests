@@ -46,7 +46,7 @@ test "a marking inside a paragraph has to be covered by the paragraph's" {
 test "a mistyped marking doesn't pass as part of the paragraph above" {
   expect problems_in("(U) a\n(s) b") == [(1, :bad_marking(:unknown_level("s")))]
   expect problems_in("(U) a (SECRET) b") == [(0, :stray_marking("(SECRET)"))]
-  expect problems_in("(U) The officer(s) will\n(a) go,\n(b) see and\n(c) report.") == []
+  expect problems_in("(U) The attaché(s) will\n(a) go,\n(b) see and\n(c) report.") == []
 }
 
 test "a line that can't be saved as it is, is refused" {
