@@ -29,6 +29,21 @@ fn find_banners(lines: [Str]) -> List<Size> {
 
 // A paragraph starts after a blank line, and at any line that begins with a portion marking.
 pub fn Layout.of(lines: [Str]) -> Layout {
+  claim every span in result.paragraphs { span.end <= lines.size }
+  claim every at in result.banners { at < lines.size and is_like_banner(lines[at]) }
+
+  // Text after a blank line can't shelter under the marking above it.
+  claim every span in result.paragraphs {
+    every at in span.start..span.end { not is_blank(lines[at]) }
+  }
+
+  // No line of text escapes the checks.
+  claim every at, line in lines {
+    is_blank(line)
+      or result.banners.has(at)
+      or any span in result.paragraphs { span.start <= at < span.end }
+  }
+
   banners = find_banners(lines)
   var paragraphs = List<Span>()
   for at, line in lines {

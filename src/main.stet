@@ -7,7 +7,15 @@ import settings
 import system
 import ./backup { Backup }
 import ./office { Office }
+import ./review
 import ./session
+
+// What's saved as the cable is always the text of a draft that passed.
+claim before Snapshot.replace_if_unchanged(_, _, contents) {
+  any review.check(_, _) returned verdict {
+    verdict is :passed(cable) and contents == cable.text.bytes
+  }
+}
 
 // Opens a cable in your editor (VISUAL or EDITOR), checks its portion markings, and saves it with
 // the right banner. To give up, close a reopened draft without changing it.

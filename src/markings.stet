@@ -19,6 +19,10 @@ pub fn Level.from_short(short: Str) -> Level? {
 
 pub fn Level.is_below(self, other: Level) -> Bool { Int(self) < Int(other) }
 
+claim Level.unclassified.is_below(:confidential)
+  and Level.confidential.is_below(:secret)
+  and Level.secret.is_below(:top_secret)
+
 // A control caveat of the office's. A banner prints its `name`, and either name may be typed.
 pub data Caveat { name: Text, short: Text? = none }
 
@@ -40,10 +44,32 @@ pub fn Marking.banner_text(self) -> Text {
   if @caveats.is_empty() { @level.title } else { "{@level.title}//{@caveats.join("/")}" }
 }
 
+pub spec fn are_listed(names: [Text], order: [Caveat]) -> Bool {
+  every name in names {
+    any caveat in order { caveat.name == name }
+  }
+}
+
 // Returns the banner for paragraphs with these markings.
 pub fn banner_for(portions: [Marking], order: [Caveat]) -> Marking {
+  // Its level is the highest of theirs.
+  claim every portion in portions { not result.level.is_below(portion.level) }
+  claim portions.is_empty() or any portion in portions { portion.level == result.level }
+
+  // It has just the office's caveats that some paragraph has, in the office's order.
+  claim result.caveats == order
+    .map(caveat => caveat.name)
+    .filter(name => portions.any(portion => portion.caveats.has(name)))
+
+  // No paragraph gets less protection from the banner than its own marking asks for.
+  claim every portion in portions {
+    if are_listed(portion.caveats, order) { result.covers(portion) }
+  }
+
   var level = Level.unclassified
-  for portion in portions {
+  for at, portion in portions {
+    invariant level == :unclassified or any done in portions[..at] { done.level == level }
+
     if level.is_below(portion.level) { level = portion.level }
   }
 
@@ -56,6 +82,8 @@ pub fn banner_for(portions: [Marking], order: [Caveat]) -> Marking {
 
 // Reads what follows a level's first slash, such as "/NF/OC". With no slash, there are no caveats.
 fn parse_caveats(after_slash: Str?, order: [Caveat]) -> List<Text> {
+  claim if succeeds { are_listed(result, order) }
+
   written = after_slash else return []
   listed = written.strip_prefix("/") else fail Mistake.single_slash
   words = listed.split('/').list()
@@ -69,6 +97,11 @@ fn parse_caveats(after_slash: Str?, order: [Caveat]) -> List<Text> {
 // Reads the portion marking that `text` begins with, such as "(S//NF)". Also returns the text
 // after it.
 pub fn parse_portion(text: Str, order: [Caveat]) -> (Marking, Str) {
+  claim if succeeds { are_listed(result.0.caveats, order) }
+  claim if succeeds {
+    text.starts_with("({result.0.level.short})") or text.starts_with("({result.0.level.short}//")
+  }
+
   opened = text.strip_prefix("(") else fail Mistake.missing
   (inside, some(rest)) = opened.cut(')') else fail Mistake.missing
   (short, after_slash) = inside.cut('/')

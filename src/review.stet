@@ -5,6 +5,7 @@ import ./layout { Layout, Span }
 import ./markings { Marking, Mistake }
 import ./office { Office }
 import ./problems { Problem }
+import ./terms { Term }
 
 // A problem, and the line that it's shown above, counted from 0.
 pub data Finding { line: Size, problem: Problem }
@@ -40,6 +41,26 @@ fn find_stray_marking(text: Str, own: Marking, office: Office) -> Text? {
   none
 }
 
+// Returns a paragraph's lines, less its marking if that's valid.
+fn unmarked_lines(lines: [Str], span: Span, office: Office) -> List<Str> {
+  var texts = copy lines[span.start..span.end]
+  (_, rest) = markings.parse_portion(unicode.trim(texts[0]), office.caveats) catch _ {
+    return texts
+  }
+
+  texts[0] = rest
+  texts
+}
+
+// The claims use this to name a paragraph's marking.
+fn marking_of(first_line: Str, office: Office) -> Marking? {
+  markings.parse_portion(unicode.trim(first_line), office.caveats).0 catch _ { none }
+}
+
+fn terms_in(lines: [Str], span: Span, office: Office) -> List<Term> {
+  office.terms.found_in(unmarked_lines(lines, span, office).join("\n"))
+}
+
 // Adds the paragraph's problems to `findings`, and returns its marking if that's valid.
 fn check_paragraph(
   lines: [Str],
@@ -47,32 +68,75 @@ fn check_paragraph(
   office: Office,
   edit findings: List<Finding>,
 ) -> Marking? {
-  var texts = copy lines[span.start..span.end]
-  var marking: Marking? = none
-  {
-    (portion, rest) = markings.parse_portion(unicode.trim(texts[0]), office.caveats)
-    marking = portion
-    texts[0] = rest
-  } catch mistake {
+  claim result == marking_of(lines[span.start], office)
+  claim if result is some(own) { markings.are_listed(own.caveats, office.caveats) }
+  claim if findings.is_empty() {
+    (old findings).is_empty()
+      and result is some(own)
+      and every term in terms_in(lines, span, office) { not own.level.is_below(term.level) }
+  }
+
+  marking: Marking? = markings.parse_portion(
+    unicode.trim(lines[span.start]),
+    office.caveats,
+  ).0 catch mistake {
     findings.push(Finding { line: span.start, problem: :bad_marking(mistake) })
+    none
   }
 
   // A paragraph with no valid marking is told of its terms too, so that one edit can mend it.
   level = marking?.level else :unclassified
-  for term in office.terms.found_in(texts.join("\n")) {
+  for term in terms_in(lines, span, office) {
     if level.is_below(term.level) {
       findings.push(Finding { line: span.start, problem: :marked_too_low(term) })
     }
   }
 
   own = try marking
-  for offset, text in texts {
+  for offset, text in unmarked_lines(lines, span, office) {
     if find_stray_marking(text, own, office) is some(stray) {
       findings.push(Finding { line: span.start + offset, problem: :stray_marking(stray) })
     }
   }
 
   own
+}
+
+// Returns the markings that are valid.
+fn check_paragraphs(
+  lines: [Str],
+  spans: [Span],
+  office: Office,
+  edit findings: List<Finding>,
+) -> List<Marking> {
+  claim result == spans.filter_map(span => marking_of(lines[span.start], office))
+  claim every portion in result { markings.are_listed(portion.caveats, office.caveats) }
+  claim if findings.is_empty() {
+    every span in spans {
+      marking_of(lines[span.start], office) is some(own)
+        and result.has(own)
+        and every term in terms_in(lines, span, office) { not own.level.is_below(term.level) }
+    }
+  }
+
+  var portions = List<Marking>()
+  for at, span in spans {
+    invariant portions == spans[..at].filter_map(done => marking_of(lines[done.start], office))
+    invariant every portion in portions { markings.are_listed(portion.caveats, office.caveats) }
+    invariant if findings.is_empty() {
+      every done in spans[..at] {
+        marking_of(lines[done.start], office) is some(own)
+          and portions.has(own)
+          and every term in terms_in(lines, done, office) { not own.level.is_below(term.level) }
+      }
+    }
+
+    if check_paragraph(lines, span, office, edit findings) is some(portion) {
+      portions.push(portion)
+    }
+  }
+
+  portions
 }
 
 fn line_problem(line: Str, is_banner: Bool) -> Problem? {
@@ -95,7 +159,16 @@ fn banner_problem(line: Str, needed: Marking, is_settled: Bool, office: Office) 
   if agrees { none } else { :wrong_banner(needed) }
 }
 
+// Whether the text's first and last lines are this banner.
+fn has_banner(text: Str, banner: Marking) -> Bool {
+  edge = banner.banner_text()
+  (text.starts_with("{edge}\n") and text.ends_with("\n{edge}\n"))
+    or (text.starts_with("{edge}\r\n") and text.ends_with("\n{edge}\r\n"))
+}
+
 fn between_banners(body: [Str], banner: Marking, uses_crlf: Bool) -> Text {
+  claim has_banner(result, banner)
+
   newline = if uses_crlf { "\r\n" } else { "\n" }
   edge = banner.banner_text()
   joined = body.join("\n")
@@ -103,19 +176,40 @@ fn between_banners(body: [Str], banner: Marking, uses_crlf: Bool) -> Text {
 }
 
 pub fn check(text: Str, office: Office) -> Verdict {
-  lines = text.split('\n').list()
+  check_lines(text.split('\n').list(), office, text.contains("\r\n"))
+}
+
+fn check_lines(lines: [Str], office: Office, uses_crlf: Bool) -> Verdict {
+  // Every paragraph has a valid marking, which the banner covers, and which is high enough for the
+  // terms that were found in it.
+  claim if result is :passed(cable) {
+    every span in Layout.of(lines).paragraphs {
+      marking_of(lines[span.start], office) is some(own)
+        and cable.banner.covers(own)
+        and every term in terms_in(lines, span, office) { not own.level.is_below(term.level) }
+    }
+  }
+
+  // The banner comes from those markings and nothing else.
+  claim if result is :passed(cable) {
+    cable.banner == markings.banner_for(
+      Layout.of(lines).paragraphs.filter_map(span => marking_of(lines[span.start], office)),
+      office.caveats,
+    )
+  }
+
+  claim if result is :passed(cable) { has_banner(cable.text, cable.banner) }
+  claim if result is :passed(_) {
+    every line in lines { not error_lines.has_mark(line) }
+  }
+
   draft = Layout.of(lines)
   if draft.paragraphs.is_empty() {
     return :refused([Finding { line: 0, problem: :no_paragraphs }])
   }
 
-  var findings = List<Finding>(), portions = List<Marking>()
-  for span in draft.paragraphs {
-    if check_paragraph(lines, span, office, edit findings) is some(portion) {
-      portions.push(portion)
-    }
-  }
-
+  var findings = List<Finding>()
+  portions = check_paragraphs(lines, draft.paragraphs, office, edit findings)
   for at, line in lines {
     if line_problem(line, draft.banners.has(at)) is some(problem) {
       findings.push(Finding { line: at, problem })
@@ -132,5 +226,5 @@ pub fn check(text: Str, office: Office) -> Verdict {
 
   if not findings.is_empty() { return :refused(findings) }
   body = lines[draft.paragraphs[0].start..draft.paragraphs[draft.paragraphs.size - 1].end]
-  :passed(Cable { banner, text: between_banners(body, banner, text.contains("\r\n")) })
+  :passed(Cable { banner, text: between_banners(body, banner, uses_crlf) })
 }
