@@ -1,5 +1,6 @@
 // Keeps the officer's latest text in a file beside the cable, until the cable itself is saved.
 import io
+import ./error_lines { has_no_errors }
 
 pub type Backup {
   cable: Path,
@@ -9,9 +10,14 @@ pub type Backup {
   // Why `text` is only in memory, if it is.
   pub readonly failure: io.Error? = none,
 }
+  claim has_no_errors(@text)
 
 // `start` came from a file, so it needs no backup.
-pub fn Backup.new(cable: Path, start: Str) -> Backup { Backup { cable, text: start } }
+pub fn Backup.new(cable: Path, start: Str) -> Backup {
+  proved require has_no_errors(start)
+
+  Backup { cable, text: start }
+}
 
 fn save_under_free_name(cable: Path, text: Str) -> Path {
   var number = 0
@@ -33,6 +39,9 @@ fn Backup.write(edit self) {
 
 // A failure doesn't end the session, since saving the cable may still work.
 pub fn Backup.keep(edit self, text: Str) {
+  proved require has_no_errors(text)
+  claim @text == text
+
   if text == @text and @failure is none { return }
   @text = text
   @failure = none
