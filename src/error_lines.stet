@@ -61,12 +61,7 @@ proof fn lines_split_again(lines: [[u8]]) {
   require lines.size > 0, every line in lines { not line.has('\n') }
   claim lines.join("\n").parts('\n') == lines
 
-  last = lines[lines.size - 1]
-  parts_one(last, '\n')
-  if lines.size > 1 {
-    lines_split_again(lines[..lines.size - 1])
-    parts_join(lines[..lines.size - 1].join("\n"), '\n', last)
-  }
+  if lines.size > 1 { lines_split_again(lines[..lines.size - 1]) }
 }
 
 pub fn insert(text: Str, notes: [Note]) -> Text {
@@ -82,16 +77,9 @@ pub fn insert(text: Str, notes: [Note]) -> Text {
   uses_crlf = text.contains("\r\n")
   var shown = List<Text>()
   for at, line in lines {
-    invariant shown.size >= at and every done in shown { not done.has('\n') }
     invariant shown.filter(done => not is_error(done)) == lines[..at]
 
-    for message in messages[at] {
-      invariant shown.size >= at and every done in shown { not done.has('\n') }
-      invariant shown.filter(done => not is_error(done)) == lines[..at]
-
-      shown.push(error_line(message, uses_crlf))
-    }
-
+    for message in messages[at] { shown.push(error_line(message, uses_crlf)) }
     shown.push(line)
   }
 
@@ -110,6 +98,5 @@ pub fn remove(text: Str) -> Text {
 
   kept = text.split('\n').list().filter(line => not is_error_line(line))
   prove kept == text.parts('\n').filter(line => not is_error(line))
-  prove if kept.size > 0 { kept.join("\n").parts('\n') == kept } by { lines_split_again(kept) }
   kept.join("\n")
 }

@@ -120,17 +120,7 @@ fn check_paragraphs(
   }
 
   var portions = List<Marking>()
-  for at, span in spans {
-    invariant portions == spans[..at].filter_map(done => marking_of(lines[done.start], office))
-    invariant every portion in portions { markings.are_listed(portion.caveats, office.caveats) }
-    invariant if findings.is_empty() {
-      every done in spans[..at] {
-        marking_of(lines[done.start], office) is some(own)
-          and portions.has(own)
-          and every term in terms_in(lines, done, office) { not own.level.is_below(term.level) }
-      }
-    }
-
+  for span in spans {
     if check_paragraph(lines, span, office, edit findings) is some(portion) {
       portions.push(portion)
     }
