@@ -19,3 +19,30 @@
 5. Taking the error lines out of a reopened draft gives back exactly what I wrote.
 6. No error line ever reaches a saved cable.
 7. I never lose text that I saved in my editor, and nor does anyone else who changed the cable.
+
+## Other rules
+- A paragraph starts after a blank line, and at any line that begins with a marking, even a mistyped
+  one such as `(s)` or `(SECRET)`. `(c)` is taken for a list item. A marking may be indented, and has
+  to fit on one line.
+- A marking in mid-line is an error if it's invalid, or has a higher level or another caveat than
+  its paragraph's. One letter that's attached to a word, as in `DOCUMENT(S)`, isn't a marking.
+- A banner is in capitals, alone on the first line, or on the last after a blank one. A line that
+  reads as a banner anywhere else is an error.
+- While paragraphs have errors, a banner that's too high isn't reported, since they may yet need it.
+- Caveats may be typed in any order, by either name, and at any level. Their names are made of
+  capitals, digits, hyphens, commas and spaces, so each `REL TO …` list is a caveat of its own.
+- Terms match whatever their case and accents, and whatever spaces, line breaks or punctuation stand
+  between their words. A word that's hyphenated across lines counts as two. A term that's listed
+  twice needs the higher level.
+- Any whole line of the form `#>> ERROR: … <<#` with no other `<` is an error line, whoever typed it.
+  Any other line with either mark is an error, so a damaged one is neither dropped nor saved.
+- Saving puts one blank line between each banner and the body, keeps CR LF, and drops a byte order mark.
+- Drafts have to be UTF-8. The character U+FFFD, which stands for bytes that weren't, is an error.
+- An empty draft, or an editor that exits with an error, saves nothing.
+- Drafts stay in the cable's folder. They, and new cables, can be read only by their owner.
+- Each edit is kept in CABLE.draft-N once the editor closes, and the run removes that file if it saves
+  the cable. If the disk won't take the text, it's printed. A run that's killed while the editor is
+  open also leaves the editor's `tmp-…-draft.txt`. A kill in the instant after the editor closes can
+  lose that one edit.
+- `--from` replaces whatever the cable holds now, and never removes the file that it names.
+- Errors aren't printed on the terminal, since they quote sensitive terms.
