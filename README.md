@@ -36,7 +36,8 @@ they're removed for you. Don't write inside one.
 [NOTES.md](NOTES.md) has the finer rules.
 
 ## What's proved
-- The cable is only replaced by the text that the check made of a draft that passed.
+- Apart from the editor's file and the backup, all that's ever saved is the text that the check made
+  of a draft that passed.
 - That text's first and last lines are the banner. Its level is the highest of the paragraphs', and
   its caveats are exactly the union of theirs, in the office's order.
 - A draft passes only if all of its text, apart from banner lines, is in paragraphs that begin with

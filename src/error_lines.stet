@@ -11,7 +11,11 @@ const closing = "<<#"
 pub data Note { line: Size, message: Text }
 
 // Whether the line is an error line, or has a piece of one.
-pub fn has_mark(line: Str) -> Bool { line.contains(opening) or line.contains(closing) }
+pub fn has_mark(line: Str) -> Bool {
+  claim result == (line.contains("#>> ERROR:") or line.contains("<<#"))
+
+  line.contains(opening) or line.contains(closing)
+}
 
 // With a < inside, it may be two error lines that were joined around the officer's text.
 spec fn is_error(line: [u8]) -> Bool {

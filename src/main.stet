@@ -5,6 +5,7 @@ import file_changes { Snapshot }
 import io
 import settings
 import system
+import user
 import ./backup { Backup }
 import ./office { Office }
 import ./review
@@ -16,6 +17,15 @@ claim before Snapshot.replace_if_unchanged(_, _, contents) {
     verdict is :passed(cable) and contents == cable.text.bytes
   }
 }
+
+// Nothing else is written, apart from the editor's file and the backup.
+claim never uses files except [
+  files.read,
+  Snapshot.replace_if_unchanged,
+  user.any_editor,
+  Backup.keep,
+  Backup.discard,
+]
 
 // Opens a cable in your editor (VISUAL or EDITOR), checks its portion markings, and saves it with
 // the right banner. To give up, close a reopened draft without changing it.
