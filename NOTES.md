@@ -25,7 +25,8 @@
   one such as `(s)` or `(SECRET)`. `(c)` is taken for a list item. A marking may be indented, and has
   to fit on one line.
 - A marking in mid-line is an error if it's invalid, or has a higher level or another caveat than
-  its paragraph's. One letter that's attached to a word, as in `DOCUMENT(S)`, isn't a marking.
+  its paragraph's. That includes `(Secret)`, `(S NF)` and `(SS//NF)`. One letter that's attached to a
+  word, as in `DOCUMENT(S)`, isn't a marking, and nor is the word `(secret)`.
 - A banner is in capitals, alone on the first line, or on the last after a blank one. A line that
   reads as a banner anywhere else is an error.
 - While paragraphs have errors, a banner that's too high isn't reported, since they may yet need it.

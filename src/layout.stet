@@ -1,6 +1,7 @@
 // Finds the banners and the paragraphs among a draft's lines.
 import unicode
-import ./markings
+import ./markings { Caveat }
+import ./typos
 
 // A run of lines, counted from 0. It stops before `end`.
 pub data Span { start: Size, end: Size } where start < end
@@ -28,7 +29,7 @@ fn find_banners(lines: [Str]) -> List<Size> {
 }
 
 // A paragraph starts after a blank line, and at any line that begins with a portion marking.
-pub fn Layout.of(lines: [Str]) -> Layout {
+pub fn Layout.of(lines: [Str], order: [Caveat]) -> Layout {
   claim every span in result.paragraphs { span.end <= lines.size }
   claim every at in result.banners { at < lines.size and is_like_banner(lines[at]) }
 
@@ -48,7 +49,7 @@ pub fn Layout.of(lines: [Str]) -> Layout {
   var paragraphs = List<Span>()
   for at, line in lines {
     if is_blank(line) or banners.has(at) { continue }
-    starts_anew = markings.starts_like_portion(unicode.trim(line))
+    starts_anew = typos.starts_like_portion(unicode.trim(line), order)
     if not starts_anew and edit paragraphs.last() is some(above) and above.end == at {
       above.end = at + 1
     } else {

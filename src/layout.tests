@@ -1,4 +1,4 @@
-fn layout_of(text: Str) -> Layout { Layout.of(text.split('\n').list()) }
+fn layout_of(text: Str) -> Layout { Layout.of(text.split('\n').list(), []) }
 
 fn paragraphs_of(text: Str) -> List<(Int, Int)> {
   layout_of(text).paragraphs.map(span => (Int(span.start), Int(span.end)))

@@ -109,16 +109,6 @@ pub fn parse_portion(text: Str, order: [Caveat]) -> (Marking, Str) {
   (Marking { level, caveats: parse_caveats(after_slash, order) }, rest)
 }
 
-// Whether `text` begins with what's meant as a portion marking, even a mistyped one. Taking that
-// for ordinary text would leave its level out of the banner.
-pub fn starts_like_portion(text: Str) -> Bool {
-  opened = text.strip_prefix("(") else return false
-  if opened.starts_with("c)") { return false }  // This is far likelier to be an item in a list.
-  (inside, _) = opened.cut(')')
-  word = inside.cut('/').0.trim()
-  Level.all.any(level => word.equals_no_case_ascii(level.short) or word == level.title)
-}
-
 // Returns the level of a line that's meant as a banner, even if its caveats are wrong.
 pub fn banner_level(line: Str) -> Level? {
   (title, _) = line.cut('/')

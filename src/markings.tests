@@ -39,12 +39,7 @@ test "a banner reads back as it's printed" (level: Level, first: Bool, second: B
   expect parse_banner(marking.banner_text(), order) == marking
 }
 
-test "a mistyped marking is told apart from ordinary text" {
-  expect starts_like_portion(each("(U)", "(TS) a", "(S/NF) a", "(C//BOGUS"))
-  expect starts_like_portion(
-    each("(s) a", "(ts) a", "(c//nf) a", "(SECRET) a", "( S ) a", "(S //NF)", "(S")
-  )
-  expect not starts_like_portion(each("", "(", "(See above)", "(c) third", "(secret)", "S)"))
+test "a banner is told apart from ordinary text" {
   expect banner_level(each("SECRET", "SECRET/NF", "SECRET//BOGUS")) == :secret
   expect banner_level(each("", "secret", "SECRETARY", "SECRET TALKS")) is none
 }

@@ -6,6 +6,7 @@ import ./markings { Marking, Mistake }
 import ./office { Office }
 import ./problems { Problem }
 import ./terms { Term }
+import ./typos
 
 // A problem, and the line that it's shown above, counted from 0.
 pub data Finding { line: Size, problem: Problem }
@@ -28,7 +29,8 @@ fn find_stray_marking(text: Str, own: Marking, office: Office) -> Text? {
   pieces = text.split('(').list()
   for at in 1..pieces.size {
     bracketed = "({pieces[at]}"
-    if not markings.starts_like_portion(bracketed) or is_suffix(pieces[at - 1], pieces[at]) {
+    if not typos.starts_like_portion(bracketed, office.caveats)
+        or is_suffix(pieces[at - 1], pieces[at]) {
       continue
     }
 
@@ -173,7 +175,7 @@ fn check_lines(lines: [Str], office: Office, uses_crlf: Bool) -> Verdict {
   // Every paragraph has a valid marking, which the banner covers, and which is high enough for the
   // terms that were found in it.
   claim if result is :passed(cable) {
-    every span in Layout.of(lines).paragraphs {
+    every span in Layout.of(lines, office.caveats).paragraphs {
       marking_of(lines[span.start], office) is some(own)
         and cable.banner.covers(own)
         and every term in terms_in(lines, span, office) { not own.level.is_below(term.level) }
@@ -183,7 +185,8 @@ fn check_lines(lines: [Str], office: Office, uses_crlf: Bool) -> Verdict {
   // The banner comes from those markings and nothing else.
   claim if result is :passed(cable) {
     cable.banner == markings.banner_for(
-      Layout.of(lines).paragraphs.filter_map(span => marking_of(lines[span.start], office)),
+      Layout.of(lines, office.caveats).paragraphs
+        .filter_map(span => marking_of(lines[span.start], office)),
       office.caveats,
     )
   }
@@ -193,7 +196,7 @@ fn check_lines(lines: [Str], office: Office, uses_crlf: Bool) -> Verdict {
     every line in lines { not error_lines.has_mark(line) }
   }
 
-  draft = Layout.of(lines)
+  draft = Layout.of(lines, office.caveats)
   if draft.paragraphs.is_empty() {
     return :refused([Finding { line: 0, problem: :no_paragraphs }])
   }

@@ -49,6 +49,13 @@ test "a mistyped marking doesn't pass as part of the paragraph above" {
   expect problems_in("(U) The attaché(s) will\n(a) go,\n(b) see and\n(c) report.") == []
 }
 
+test "a marking with a wrong separator or level is refused, wherever it stands" {
+  word = each("S NF", "S-NF", "SS", "Secret")
+  marking = if word == "SS" { "(SS//NF)" } else { "({word})" }
+  expect problems_in("(U) One.\n{marking} Two.") == [(1, :bad_marking(:unknown_level(word)))]
+  expect problems_in("(U) One. {marking} Two.") == [(0, :stray_marking(marking))]
+}
+
 test "a line that can't be saved as it is, is refused" {
   expect problems_in("(S) THIS IS\nSECRET") == [(1, :misplaced_banner)]
   expect problems_in("(U) a\nTOP SECRET\n(U) b") == [(1, :misplaced_banner)]
