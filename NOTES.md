@@ -22,8 +22,11 @@
 
 ## Other rules
 - A paragraph starts after a blank line, and at any line that begins with a marking, even a mistyped
-  one such as `(s)` or `(SECRET)`. `(c)` is taken for a list item. A marking may be indented, and has
-  to fit on one line.
+  one. That's a bracket that starts with a level or a caveat, give or take a slip, as `(s)`,
+  `(Secert)`, `(S NF)`, `(NF)`, `[S]` and `S//NF)` do. If it's only text, such as `(Secret Service)`,
+  move the line break. `(c)` and `C)` are taken for list items, and `(U.S.)` and `(C-130)` for names.
+  A marking may be indented, and has to fit on one line.
+- A line with only spaces and invisible characters is blank. Only LF or CR LF ends a line.
 - A marking in mid-line is an error if it's invalid, or has a higher level or another caveat than
   its paragraph's. That includes `(Secret)`, `(S NF)` and `(SS//NF)`. One letter that's attached to a
   word, as in `DOCUMENT(S)`, isn't a marking, and nor is the word `(secret)`.

@@ -9,7 +9,14 @@ pub data Span { start: Size, end: Size } where start < end
 // `banners` has the lines that hold the top and the bottom banner, either of which may be missing.
 pub data Layout { banners: List<Size>, paragraphs: List<Span> }
 
-pub fn is_blank(line: Str) -> Bool { unicode.trim(line).is_empty() }
+// A line that only looks blank counts too, since a reader takes it for the end of a paragraph.
+pub fn is_blank(line: Str) -> Bool {
+  for c in line.chars {
+    if not c.is_space() and not unicode.is_default_ignorable(c) { return false }
+  }
+
+  true
+}
 
 pub fn is_like_banner(line: Str) -> Bool { markings.banner_level(unicode.trim(line)) is not none }
 
@@ -49,7 +56,7 @@ pub fn Layout.of(lines: [Str], order: [Caveat]) -> Layout {
   var paragraphs = List<Span>()
   for at, line in lines {
     if is_blank(line) or banners.has(at) { continue }
-    starts_anew = typos.starts_like_portion(unicode.trim(line), order)
+    starts_anew = typos.may_start_paragraph(line, order)
     if not starts_anew and edit paragraphs.last() is some(above) and above.end == at {
       above.end = at + 1
     } else {

@@ -23,6 +23,12 @@ test "every paragraph needs a valid marking" {
   ]
 }
 
+test "text after a line that only looks blank needs its own marking" {
+  gap = each("\u{200b}", " \u{feff}\r", "\u{200e}\u{ad}")
+  expect problems_in("(U) a\n{gap}\nb") == [(2, :bad_marking(:missing))]
+  expect problems_in("(U) a\n{gap}\n(U) b") == []
+}
+
 test "a paragraph can't be marked below its terms" {
   expect problems_in("(S) Blue Heron\n\n(TS) Blue Heron, NIGHTJAR\n\n(U) Blue\n\n(U) Heron") == []
   expect problems_in("(U) a\n\n(C) Meet blue\nheron at the safe house about Nightjar.")
@@ -54,6 +60,12 @@ test "a marking with a wrong separator or level is refused, wherever it stands" 
   marking = if word == "SS" { "(SS//NF)" } else { "({word})" }
   expect problems_in("(U) One.\n{marking} Two.") == [(1, :bad_marking(:unknown_level(word)))]
   expect problems_in("(U) One. {marking} Two.") == [(0, :stray_marking(marking))]
+}
+
+test "a line that may be a new paragraph has to be marked, though its words are text in mid-line" {
+  opening = each("(secret)", "(NF)", "(SOC)", "[S]")
+  expect problems_in("(U) One.\n{opening} Two.") is [(1, :bad_marking(_))]
+  expect problems_in("(U) One {opening}\nTwo.") == []
 }
 
 test "a line that can't be saved as it is, is refused" {

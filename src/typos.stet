@@ -1,5 +1,6 @@
 // Tells what's meant as a portion marking, even a mistyped one, from ordinary text in brackets.
 // Taking a marking for text would leave its level and its caveats out of the banner.
+import spelling
 import unicode
 import ./markings { Caveat, Level }
 
@@ -56,4 +57,71 @@ pub fn starts_like_portion(text: Str, order: [Caveat]) -> Bool {
   }
 
   spell_a_marking(spaced_words(head), order) or spell_a_marking(spaced_words(inside), order)
+}
+
+// Returns the line as it looks on a screen, with no invisible or full-width characters.
+fn as_seen(line: Str) -> Text {
+  if line.is_ascii() { return line }
+  var seen = ""
+  for c in unicode.nfkc(line).chars {
+    if not unicode.is_default_ignorable(c) { seen.push_char(c) }
+  }
+
+  seen
+}
+
+// Returns what's in the bracket that the line begins with. That may be of the wrong kind, as in
+// "[S]", or lack its first half, as in "S//NF)".
+fn first_bracket(line: Str) -> Str? {
+  if line.get(0) is some('(' | '[' | '{') {
+    opened = line[1..]
+    return opened[..opened.find_in(ascii_set(")]}")) else opened.size]
+  }
+
+  (word, some(_)) = line.cut(' ').0.cut(')') else return none
+  is_list_item = word == "C"
+  if is_list_item or word != word.upper_ascii() { none } else { word }
+}
+
+fn letters_of(word: Str) -> Set<u8> { Set.of(word.bytes) }
+
+// Whether a word in capitals is a level's name, give or take a slip of the fingers.
+fn resembles_level(word: Str) -> Bool {
+  Level.all.any(level => {
+    letters_of(word) == letters_of(level.short)
+      or spelling.distance(word, level.title.replace(" ", ""), 1) is not none
+  })
+}
+
+// As in "U.S.", "S. Korea" or "C-130".
+fn starts_with_name(inside: Str) -> Bool {
+  (_, rest) = unicode.split_prefix_where(inside, unicode.is_letter)
+  rest.get(1) is some(next) and (rest.starts_with(".") or rest.starts_with("-") and next.is_digit())
+}
+
+fn resembles_marking(inside: Str, order: [Caveat]) -> Bool {
+  if inside == "c" { return false }
+  if starts_like_portion("({inside})", order) { return true }
+  if inside.cut('/').1 is some(tail) and starts_with_caveat(spaced_words(tail), order) {
+    return true
+  }
+
+  if starts_with_name(inside) { return false }
+
+  spaced = spaced_words(inside)
+  words = spaced.words().list()
+  resembles_level(words.first_items(1).join(""))
+    or resembles_level(words.first_items(2).join(""))
+    or starts_with_caveat(spaced, order)
+    or Level.all.any(level => starts_with_caveat(spaced.trim_prefix(level.short), order))
+}
+
+// Whether a line may be meant as a new paragraph. This suspects more than `starts_like_portion`,
+// since an officer can mend a false alarm here just by moving a line break.
+pub fn may_start_paragraph(line: Str, order: [Caveat]) -> Bool {
+  seen = as_seen(line)
+  text = unicode.trim(seen)
+  (word, _) = text.cut(' ')
+  if word.has(')') and word.contains("//") and not word.contains("://") { return true }
+  first_bracket(text) is some(inside) and resembles_marking(inside, order)
 }

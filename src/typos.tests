@@ -38,3 +38,69 @@ test "names and remarks in brackets are ordinary text" {
   )
   expect not starts_like_portion("({inside}) a", order)
 }
+
+test "a line that only resembles a marking may start a paragraph" {
+  opening = each(
+    "(secret)",
+    "(Secert)",
+    "(Top Secrte)",
+    "(CONFIDENTAL)",
+    "(SS)",
+    "(ST)",
+    "(T S)",
+    "(SS/NF)",
+    "(S NOFRON)",
+    "(SNF)",
+    "(NF)",
+    "(S",
+    "TS)",
+    "[S]",
+    "\{C}",
+    "\u{ff08}\u{ff33}\u{ff09}",
+    "\u{200b}(\u{200b}S)",
+  )
+  expect may_start_paragraph("{each("", " \t")}{opening} Two.", order)
+}
+
+test "a marking with a caveat is noticed after any one slip" {
+  marking = each("(U//NF)", "(C//OC/NF)", "(S//NOFORN)", "(TS//NF)")
+  for at in 0..marking.size {
+    (before, after) = (marking[..at], marking[at + 1..])
+    var slips: List<Text> = [before + after]
+    if not after.is_empty() {
+      slips.push(before + after[..1] + marking[at..at + 1] + after[1..])
+    }
+
+    for key in " -/?.09X()".chars {
+      slips.push("{before}{key}{after}")
+      if at > 0 { slips.push("{before}{key}{marking[at..]}") }
+    }
+
+    expect slips.filter(slip => not may_start_paragraph("{slip} Two.", order)) == []
+  }
+}
+
+test "a list item, a name or a remark doesn't start a paragraph" {
+  opening = each(
+    "",
+    "()",
+    "(a)",
+    "(c)",
+    "(B)",
+    "(1)",
+    "C)",
+    "(U.S.)",
+    "(S. Korea)",
+    "(C-130)",
+    "(UN)",
+    "(NATO)",
+    "(Secretary Jones)",
+    "(see above)",
+    "(top of page 2)",
+    "[sic]",
+    "DOCUMENT(S)",
+    "secret)",
+    "https://example.org)",
+  )
+  expect not may_start_paragraph("{opening} and so on", order)
+}
