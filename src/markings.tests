@@ -49,3 +49,13 @@ test "a marking covers those with no higher level and no other caveat" {
   expect marking.covers(parse_portion(each("(U)", "(C//NF)", "(S//NOFORN)"), order).0)
   expect not marking.covers(parse_portion(each("(TS)", "(TS//NF)", "(U//OC)"), order).0)
 }
+
+test "no caveat is lost or moved, however many there are" (picks: List<u8>) {
+  many = List.filled_by(256, n => Caveat { name: "NAME {255 - n}", short: "N{255 - n}" })
+  numbers = each(picks.map(pick => Int(pick)) + [7], List.filled_by(256, n => n))
+  written = numbers.map(n => if n % 2 == 0 { "N{n}" } else { "NAME {n}" }).join("/")
+  names = Set.of(numbers).keys().sorted().reversed().map(n => "NAME {n}").join("/")
+  marking = parse_portion("(S//{written}) a", many).0
+  expect banner_for([marking], many).banner_text() == "SECRET//{names}"
+  expect parse_banner("SECRET//{written}", many) == marking
+}

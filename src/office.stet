@@ -13,20 +13,19 @@ data TermEntry is Json { term: Text, level: Text }
 
 pub data Invalid { reason: Text }
 
-// Other characters, such as a slash or a bracket, could keep a marking from reading back.
-fn is_caveat_name(name: Str) -> Bool {
-  not name.is_empty()
-    and name == name.trim()
-    and name.bytes.all(byte => byte is 'A'..='Z' | '0'..='9' | ' ' | ',' | '-')
-}
-
 fn read_caveats(entries: [CaveatEntry]) -> List<Caveat> {
+  claim if succeeds {
+    result.size == entries.size and every at, caveat in result {
+      caveat.name == entries[at].name and caveat.short == entries[at].short
+    }
+  }
+
   var taken = Set<Text>()
   for entry in entries {
     var names: List<Text> = [entry.name]
     if entry.short is some(short) { names.push_unique(short) }
     for name in names {
-      if not is_caveat_name(name) {
+      if not markings.is_caveat_name(name) {
         fail Invalid {
           reason: "the caveat {json.quote(name)} has to be made of capitals, digits, hyphens, commas and inner spaces",
         }
