@@ -21,6 +21,12 @@ pub fn is_blank(line: Str) -> Bool {
 pub fn is_like_banner(line: Str) -> Bool { markings.banner_level(unicode.trim(line)) is not none }
 
 fn find_banners(lines: [Str]) -> List<Size> {
+  claim every at in result {
+    at < lines.size
+      and is_like_banner(lines[at])
+      and (lines[..at].all(line => is_blank(line)) or lines[at + 1..].all(line => is_blank(line)))
+  }
+
   first = lines.find_where(line => not is_blank(line)) else return []
   last = lines.find_last_where(line => not is_blank(line)) else return []
   var banners = List<Size>()
@@ -45,6 +51,32 @@ pub fn Layout.of(lines: [Str], order: [Caveat]) -> Layout {
     every at in span.start..span.end { not is_blank(lines[at]) }
   }
 
+  // Nor can a line that looks like a marking.
+  claim every span in result.paragraphs {
+    every at in span.start + 1..span.end { not typos.may_start_paragraph(lines[at], order) }
+  }
+
+  // A paragraph isn't cut short, which could hide a term that's wrapped.
+  claim every span in result.paragraphs {
+    span.end == lines.size
+      or is_blank(lines[span.end])
+      or result.banners.has(span.end)
+      or typos.may_start_paragraph(lines[span.end], order)
+  }
+
+  // The paragraphs all lie between the first one's start and the last one's end, and no banner
+  // does.
+  claim every span in result.paragraphs {
+    result.paragraphs[0].start <= span.start
+      and span.end <= result.paragraphs[result.paragraphs.size - 1].end
+  }
+
+  claim if not result.paragraphs.is_empty() {
+    every at in result.banners {
+      at < result.paragraphs[0].start or at >= result.paragraphs[result.paragraphs.size - 1].end
+    }
+  }
+
   // No line of text escapes the checks.
   claim every at, line in lines {
     is_blank(line)
@@ -55,6 +87,22 @@ pub fn Layout.of(lines: [Str], order: [Caveat]) -> Layout {
   banners = find_banners(lines)
   var paragraphs = List<Span>()
   for at, line in lines {
+    invariant every span in paragraphs {
+      span.end <= at and not banners.has(span.start) and not banners.has(span.end - 1)
+    }
+
+    invariant every span in paragraphs {
+      paragraphs[0].start <= span.start and span.end <= paragraphs[paragraphs.size - 1].end
+    }
+
+    invariant every index in 0..paragraphs.size - 1 { paragraphs[index].end < at }
+    invariant every span in paragraphs {
+      span.end == at
+        or is_blank(lines[span.end])
+        or banners.has(span.end)
+        or typos.may_start_paragraph(lines[span.end], order)
+    }
+
     if is_blank(line) or banners.has(at) { continue }
     starts_anew = typos.may_start_paragraph(line, order)
     if not starts_anew and edit paragraphs.last() is some(above) and above.end == at {

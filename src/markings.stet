@@ -1,5 +1,6 @@
 // Levels and caveats, how they're written in a portion marking and in a banner, and how the
 // paragraphs' markings add up to the banner.
+import unicode
 
 // The levels, from the lowest to the highest.
 pub table Level | short: Str | title: Str {
@@ -163,6 +164,11 @@ pub fn parse_portion(text: Str, order: [Caveat]) -> (Marking, Str) {
   (short, _) = inside.cut('/')
   level = Level.from_short(short) else fail Mistake.unknown_level(short)
   (Marking { level, caveats: parse_caveats(inside, order) }, rest)
+}
+
+// Returns the valid marking that a line begins with, after any indent.
+pub fn marking_of(line: Str, order: [Caveat]) -> Marking? {
+  parse_portion(unicode.trim(line), order).0 catch _ { none }
 }
 
 // Returns the level of a line that's meant as a banner, even if its caveats are wrong.

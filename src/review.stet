@@ -2,7 +2,7 @@
 import unicode
 import ./error_lines
 import ./layout { Layout, Span }
-import ./markings { Marking, Mistake }
+import ./markings { Marking, Mistake, marking_of }
 import ./office { Office }
 import ./problems { Problem }
 import ./terms { Term }
@@ -54,11 +54,6 @@ fn unmarked_lines(lines: [Str], span: Span, office: Office) -> List<Str> {
   texts
 }
 
-// The claims use this to name a paragraph's marking.
-fn marking_of(first_line: Str, office: Office) -> Marking? {
-  markings.parse_portion(unicode.trim(first_line), office.caveats).0 catch _ { none }
-}
-
 fn terms_in(lines: [Str], span: Span, office: Office) -> List<Term> {
   office.terms.found_in(unmarked_lines(lines, span, office).join("\n"))
 }
@@ -70,7 +65,7 @@ fn check_paragraph(
   office: Office,
   edit findings: List<Finding>,
 ) -> Marking? {
-  claim result == marking_of(lines[span.start], office)
+  claim result == marking_of(lines[span.start], office.caveats)
   claim if result is some(own) { markings.are_listed(own.caveats, office.caveats) }
   claim if findings.is_empty() {
     (old findings).is_empty()
@@ -111,11 +106,11 @@ fn check_paragraphs(
   office: Office,
   edit findings: List<Finding>,
 ) -> List<Marking> {
-  claim result == spans.filter_map(span => marking_of(lines[span.start], office))
+  claim result == spans.filter_map(span => marking_of(lines[span.start], office.caveats))
   claim every portion in result { markings.are_listed(portion.caveats, office.caveats) }
   claim if findings.is_empty() {
     every span in spans {
-      marking_of(lines[span.start], office) is some(own)
+      marking_of(lines[span.start], office.caveats) is some(own)
         and result.has(own)
         and every term in terms_in(lines, span, office) { not own.level.is_below(term.level) }
     }
@@ -176,7 +171,7 @@ fn check_lines(lines: [Str], office: Office, uses_crlf: Bool) -> Verdict {
   // terms that were found in it.
   claim if result is :passed(cable) {
     every span in Layout.of(lines, office.caveats).paragraphs {
-      marking_of(lines[span.start], office) is some(own)
+      marking_of(lines[span.start], office.caveats) is some(own)
         and cable.banner.covers(own)
         and every term in terms_in(lines, span, office) { not own.level.is_below(term.level) }
     }
@@ -186,7 +181,7 @@ fn check_lines(lines: [Str], office: Office, uses_crlf: Bool) -> Verdict {
   claim if result is :passed(cable) {
     cable.banner == markings.banner_for(
       Layout.of(lines, office.caveats).paragraphs
-        .filter_map(span => marking_of(lines[span.start], office)),
+        .filter_map(span => marking_of(lines[span.start], office.caveats)),
       office.caveats,
     )
   }

@@ -119,6 +119,9 @@ fn resembles_marking(inside: Str, order: [Caveat]) -> Bool {
 // Whether a line may be meant as a new paragraph. This suspects more than `starts_like_portion`,
 // since an officer can mend a false alarm here just by moving a line break.
 pub fn may_start_paragraph(line: Str, order: [Caveat]) -> Bool {
+  claim if markings.marking_of(line, order) is not none { result }
+
+  if markings.marking_of(line, order) is not none { return true }
   seen = as_seen(line)
   text = unicode.trim(seen)
   (word, _) = text.cut(' ')
