@@ -40,7 +40,8 @@
   twice needs the higher level.
 - Any whole line of the form `#>> ERROR: … <<#` with no other `<` is an error line, whoever typed it.
   Any other line with either mark is an error, so a damaged one is neither dropped nor saved.
-- Saving puts one blank line between each banner and the body, keeps CR LF, and drops a byte order mark.
+- Saving puts one blank line between each banner and the body, keeps each line's LF or CR LF, and
+  drops a byte order mark.
 - Drafts have to be UTF-8. The character U+FFFD, which stands for bytes that weren't, is an error.
 - An empty draft, or an editor that exits with an error, saves nothing.
 - Drafts stay in the cable's folder. They, and new cables, can be read only by their owner.

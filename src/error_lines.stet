@@ -61,7 +61,7 @@ fn error_line(message: Str, ends_with_cr: Bool) -> Text {
   if ends_with_cr { "{line}\r" } else { line }
 }
 
-proof fn lines_split_again(lines: [[u8]]) {
+pub proof fn lines_split_again(lines: [[u8]]) {
   require lines.size > 0, every line in lines { not line.has('\n') }
   claim lines.join("\n").parts('\n') == lines
 

@@ -59,6 +59,7 @@ pub fn Marking.covers(self, other: Marking) -> Bool {
 }
 
 pub fn Marking.banner_text(self) -> Text {
+  claim not result.has('\n') and not result.has('#')
   claim if @caveats.is_empty() { result == @level.title }
   claim if not @caveats.is_empty() { result == @level.title + "//" + @caveats.join("/") }
 

@@ -1,6 +1,9 @@
 // Checks a draft against the office's rules, and makes a cable of one that passes.
+part saved_rules
+
 import unicode
 import ./error_lines
+import ./frame { between_banners, body_of, has_banner, is_framed, lines_of }
 import ./layout { Layout, Span }
 import ./markings { Marking, Mistake, marking_of }
 import ./office { Office }
@@ -44,18 +47,16 @@ fn find_stray_marking(text: Str, own: Marking, office: Office) -> Text? {
 }
 
 // Returns a paragraph's lines, less its marking if that's valid.
-fn unmarked_lines(lines: [Str], span: Span, office: Office) -> List<Str> {
-  var texts = copy lines[span.start..span.end]
-  (_, rest) = markings.parse_portion(unicode.trim(texts[0]), office.caveats) catch _ {
-    return texts
-  }
-
+fn unmarked_lines(paragraph: [Str], office: Office) -> List<Str> {
+  first = paragraph.first() else return []
+  var texts = copy paragraph
+  (_, rest) = markings.parse_portion(unicode.trim(first), office.caveats) catch _ { return texts }
   texts[0] = rest
   texts
 }
 
-fn terms_in(lines: [Str], span: Span, office: Office) -> List<Term> {
-  office.terms.found_in(unmarked_lines(lines, span, office).join("\n"))
+fn terms_in(paragraph: [Str], office: Office) -> List<Term> {
+  office.terms.found_in(unmarked_lines(paragraph, office).join("\n"))
 }
 
 // Adds the paragraph's problems to `findings`, and returns its marking if that's valid.
@@ -70,7 +71,9 @@ fn check_paragraph(
   claim if findings.is_empty() {
     (old findings).is_empty()
       and result is some(own)
-      and every term in terms_in(lines, span, office) { not own.level.is_below(term.level) }
+      and every term in terms_in(lines[span.start..span.end], office) {
+        not own.level.is_below(term.level)
+      }
   }
 
   marking: Marking? = markings.parse_portion(
@@ -83,14 +86,14 @@ fn check_paragraph(
 
   // A paragraph with no valid marking is told of its terms too, so that one edit can mend it.
   level = marking?.level else :unclassified
-  for term in terms_in(lines, span, office) {
+  for term in terms_in(lines[span.start..span.end], office) {
     if level.is_below(term.level) {
       findings.push(Finding { line: span.start, problem: :marked_too_low(term) })
     }
   }
 
   own = try marking
-  for offset, text in unmarked_lines(lines, span, office) {
+  for offset, text in unmarked_lines(lines[span.start..span.end], office) {
     if find_stray_marking(text, own, office) is some(stray) {
       findings.push(Finding { line: span.start + offset, problem: :stray_marking(stray) })
     }
@@ -106,13 +109,16 @@ fn check_paragraphs(
   office: Office,
   edit findings: List<Finding>,
 ) -> List<Marking> {
+  proved require every span in spans { span.end <= lines.size }
   claim result == spans.filter_map(span => marking_of(lines[span.start], office.caveats))
   claim every portion in result { markings.are_listed(portion.caveats, office.caveats) }
   claim if findings.is_empty() {
     every span in spans {
       marking_of(lines[span.start], office.caveats) is some(own)
         and result.has(own)
-        and every term in terms_in(lines, span, office) { not own.level.is_below(term.level) }
+        and every term in terms_in(lines[span.start..span.end], office) {
+          not own.level.is_below(term.level)
+        }
     }
   }
 
@@ -138,6 +144,8 @@ fn line_problem(line: Str, is_banner: Bool) -> Problem? {
 // While the paragraphs have errors, mending them may still raise the banner that they need. So one
 // that's higher is only wrong once `is_settled`.
 fn banner_problem(line: Str, needed: Marking, is_settled: Bool, office: Office) -> Problem? {
+  claim if is_settled and result is none { states_banner(line, needed, office) }
+
   stated = markings.parse_banner(unicode.trim(line), office.caveats) catch mistake {
     return :bad_banner(mistake)
   }
@@ -146,34 +154,42 @@ fn banner_problem(line: Str, needed: Marking, is_settled: Bool, office: Office) 
   if agrees { none } else { :wrong_banner(needed) }
 }
 
-// Whether the text's first and last lines are this banner.
-fn has_banner(text: Str, banner: Marking) -> Bool {
-  edge = banner.banner_text()
-  (text.starts_with("{edge}\n") and text.ends_with("\n{edge}\n"))
-    or (text.starts_with("{edge}\r\n") and text.ends_with("\n{edge}\r\n"))
-}
+// The body's lines are saved as they are, so its last one needs an ending like the others'.
+fn with_last_line_ended(text: Str) -> Text {
+  claim result == text.trim_suffix("\r") + "\n" or result == text.trim_suffix("\r") + "\r\n"
 
-fn between_banners(body: [Str], banner: Marking, uses_crlf: Bool) -> Text {
-  claim has_banner(result, banner)
-
-  newline = if uses_crlf { "\r\n" } else { "\n" }
-  edge = banner.banner_text()
-  joined = body.join("\n")
-  "{edge}{newline}{newline}{joined.trim_suffix("\r")}{newline}{newline}{edge}{newline}"
+  ending = if text.contains("\r\n") { "\r\n" } else { "\n" }
+  "{text.trim_suffix("\r")}{ending}"
 }
 
 pub fn check(text: Str, office: Office) -> Verdict {
-  check_lines(text.split('\n').list(), office, text.contains("\r\n"))
+  // The cable is a body between two banners, and has no piece of an error line.
+  claim if result is :passed(cable) {
+    is_framed(cable.text, cable.banner.banner_text(), body_of(cable.text))
+      and every line in lines_of(cable.text) { not error_lines.has_mark(line) }
+  }
+
+  // That body is all that the officer wrote, and a banner that they wrote agrees with it.
+  claim if result is :passed(cable) {
+    ended = with_last_line_ended(text)
+    is_body_of(lines_of(ended), body_of(cable.text), cable.banner, office)
+  }
+
+  check_lines(lines_of(with_last_line_ended(text)), office, text.contains("\r\n"))
 }
 
 fn check_lines(lines: [Str], office: Office, uses_crlf: Bool) -> Verdict {
+  proved require every line in lines { not line.has('\n') }
+
   // Every paragraph has a valid marking, which the banner covers, and which is high enough for the
   // terms that were found in it.
   claim if result is :passed(cable) {
     every span in Layout.of(lines, office.caveats).paragraphs {
       marking_of(lines[span.start], office.caveats) is some(own)
         and cable.banner.covers(own)
-        and every term in terms_in(lines, span, office) { not own.level.is_below(term.level) }
+        and every term in terms_in(lines[span.start..span.end], office) {
+          not own.level.is_below(term.level)
+        }
     }
   }
 
@@ -191,6 +207,13 @@ fn check_lines(lines: [Str], office: Office, uses_crlf: Bool) -> Verdict {
     every line in lines { not error_lines.has_mark(line) }
   }
 
+  claim if result is :passed(cable) {
+    is_framed(cable.text, cable.banner.banner_text(), body_of(cable.text))
+      and every line in lines_of(cable.text) { not error_lines.has_mark(line) }
+  }
+
+  claim if result is :passed(cable) { is_body_of(lines, body_of(cable.text), cable.banner, office) }
+
   draft = Layout.of(lines, office.caveats)
   if draft.paragraphs.is_empty() {
     return :refused([Finding { line: 0, problem: :no_paragraphs }])
@@ -206,7 +229,12 @@ fn check_lines(lines: [Str], office: Office, uses_crlf: Bool) -> Verdict {
 
   banner = markings.banner_for(portions, office.caveats)
   is_settled = findings.is_empty()
-  for at in draft.banners {
+  for index, at in draft.banners {
+    invariant if findings.is_empty() {
+      is_settled
+        and every done in draft.banners[..index] { states_banner(lines[done], banner, office) }
+    }
+
     if banner_problem(lines[at], banner, is_settled, office) is some(problem) {
       findings.push(Finding { line: at, problem })
     }
@@ -214,5 +242,16 @@ fn check_lines(lines: [Str], office: Office, uses_crlf: Bool) -> Verdict {
 
   if not findings.is_empty() { return :refused(findings) }
   body = lines[draft.paragraphs[0].start..draft.paragraphs[draft.paragraphs.size - 1].end]
-  :passed(Cable { banner, text: between_banners(body, banner, uses_crlf) })
+  text = between_banners(body, banner, uses_crlf)
+  prove body_of(text) == body
+  prove every at in draft.banners { states_banner(lines[at], banner, office) }
+  prove every at, line in lines {
+    draft.paragraphs[0].start <= at < draft.paragraphs[draft.paragraphs.size - 1].end
+      or layout.is_blank(line)
+      or draft.banners.has(at)
+  }
+
+  prove is_copied_at(draft.paragraphs[0].start, lines, body, banner, office)
+  prove is_body_of(lines, body, banner, office)
+  :passed(Cable { banner, text })
 }

@@ -87,6 +87,23 @@ test "a draft with CR LF keeps it" {
     == "CONFIDENTIAL\r\n\r\n(C) a\r\nb\r\n\r\nCONFIDENTIAL\r\n"
 }
 
+test "each line keeps its own ending" {
+  expect saved("(C) a\r\nb\nc\n") == "CONFIDENTIAL\r\n\r\n(C) a\r\nb\nc\n\r\nCONFIDENTIAL\r\n"
+  expect saved("(C) a\nb\r") == "CONFIDENTIAL\n\n(C) a\nb\n\nCONFIDENTIAL\n"
+}
+
+test "the end of a long cable, paragraph or line is checked and saved like its start" {
+  filler = each("(U) a\n\n", "(U) a\n", "a\n", "a (see b) ").repeat(500)
+  start = "(U) a\n{filler}(U) z"
+  last = start.count("\n")
+  expect saved("{start}\n(S//NF) z") == "SECRET//NOFORN\n\n{start}\n(S//NF) z\n\nSECRET//NOFORN\n"
+  expect problems_in("{start}\n\nz") == [(last + 2, :bad_marking(:missing))]
+  expect problems_in("{start} (S) z") == [(last, :stray_marking("(S)"))]
+  expect problems_in("{start} \u{fffd}") == [(last, :unreadable_character)]
+  expect problems_in("{start} Nightjar").map(((_, problem)) => problem)
+    == [:marked_too_low(nightjar)]
+}
+
 test "a banner that disagrees with the paragraphs is refused" {
   needed = Marking { level: :secret, caveats: ["NOFORN"] }
   wrong = each("SECRET", "CONFIDENTIAL//NOFORN", "TOP SECRET//NOFORN", "SECRET//NF/OC")
