@@ -58,6 +58,13 @@ pub fn Layout.of(lines: [Str], order: [Caveat]) -> Layout {
 
   // A paragraph isn't cut short, which could hide a term that's wrapped.
   claim every span in result.paragraphs {
+    span.start == result.paragraphs[0].start
+      or is_blank(lines[span.start - 1])
+      or result.banners.has(span.start - 1)
+      or typos.may_start_paragraph(lines[span.start], order)
+  }
+
+  claim every span in result.paragraphs {
     span.end == lines.size
       or is_blank(lines[span.end])
       or result.banners.has(span.end)

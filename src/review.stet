@@ -1,11 +1,11 @@
 // Checks a draft against the office's rules, and makes a cable of one that passes.
-part saved_rules
+part saved_rules, proofs/review
 
 import unicode
 import ./error_lines
 import ./frame { between_banners, body_of, has_banner, is_framed, lines_of }
 import ./layout { Layout, Span }
-import ./markings { Marking, Mistake, marking_of }
+import ./markings { CaveatName, Level, Marking, Mistake, marking_of }
 import ./office { Office }
 import ./problems { Problem }
 import ./terms { Term }
@@ -175,6 +175,11 @@ pub fn check(text: Str, office: Office) -> Verdict {
     is_body_of(lines_of(ended), body_of(cable.text), cable.banner, office)
   }
 
+  // Its markings and its banner are right.
+  claim if result is :passed(cable) { is_all_marked(body_of(cable.text), cable.banner, office) }
+  claim if result is :passed(cable) { is_sum_of(body_of(cable.text), cable.banner, office) }
+  claim if result is :passed(cable) { has_no_term_too_low(body_of(cable.text), office) }
+
   check_lines(lines_of(with_last_line_ended(text)), office, text.contains("\r\n"))
 }
 
@@ -214,6 +219,10 @@ fn check_lines(lines: [Str], office: Office, uses_crlf: Bool) -> Verdict {
 
   claim if result is :passed(cable) { is_body_of(lines, body_of(cable.text), cable.banner, office) }
 
+  claim if result is :passed(cable) { is_all_marked(body_of(cable.text), cable.banner, office) }
+  claim if result is :passed(cable) { is_sum_of(body_of(cable.text), cable.banner, office) }
+  claim if result is :passed(cable) { has_no_term_too_low(body_of(cable.text), office) }
+
   draft = Layout.of(lines, office.caveats)
   if draft.paragraphs.is_empty() {
     return :refused([Finding { line: 0, problem: :no_paragraphs }])
@@ -242,7 +251,9 @@ fn check_lines(lines: [Str], office: Office, uses_crlf: Bool) -> Verdict {
 
   if not findings.is_empty() { return :refused(findings) }
   body = lines[draft.paragraphs[0].start..draft.paragraphs[draft.paragraphs.size - 1].end]
+  prove every line in lines { not error_lines.has_mark(line) }
   text = between_banners(body, banner, uses_crlf)
+  prove every line in lines_of(text) { not error_lines.has_mark(line) }
   prove body_of(text) == body
   prove every at in draft.banners { states_banner(lines[at], banner, office) }
   prove every at, line in lines {
@@ -253,5 +264,8 @@ fn check_lines(lines: [Str], office: Office, uses_crlf: Bool) -> Verdict {
 
   prove is_copied_at(draft.paragraphs[0].start, lines, body, banner, office)
   prove is_body_of(lines, body, banner, office)
+  proof all_are_marked(lines, draft.paragraphs, body, banner, office)
+  proof terms_are_checked(lines, draft.paragraphs, body, office)
+  proof banner_is_sum(lines, draft.paragraphs, body, portions, banner, office)
   :passed(Cable { banner, text })
 }
