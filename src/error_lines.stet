@@ -30,7 +30,7 @@ pub spec fn has_no_errors(text: [u8]) -> Bool {
   every line in text.parts('\n') { not is_error(line) }
 }
 
-spec fn without_errors(text: [u8]) -> [u8] {
+pub spec fn without_errors(text: [u8]) -> [u8] {
   text.parts('\n').filter(line => not is_error(line)).join("\n")
 }
 

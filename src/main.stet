@@ -7,15 +7,33 @@ import settings
 import system
 import user
 import ./backup { Backup }
+import ./error_lines
 import ./office { Office }
 import ./review
 import ./session
 
-// What's saved as the cable is always the text of a draft that passed.
+// What's saved as the cable is the officer's last edit, which passed under the office that was
+// loaded.
 claim before Snapshot.replace_if_unchanged(_, _, contents) {
-  any review.check(_, _) returned verdict {
-    verdict is :passed(cable) and contents == cable.text.bytes
-  }
+  last review.check(text, rules) returned :passed(cable)
+    and contents == cable.text.bytes
+    and session.is_last_edit(text)
+    and last Office.parse returned loaded
+    and identical(rules, loaded)
+}
+
+// That office comes from the whole of a file, which is the one after --office if there's one.
+claim before Office.parse(contents) {
+  last io.read(file) returned whole
+    and contents == whole
+    and any cli.read<Options>(_, _, _, _, _) returned options {
+      if options.office is some(named) { file == named.path() }
+    }
+}
+
+// Taking the errors out of a reopened draft gives back the officer's last edit.
+claim before user.any_editor(shown, _, _) {
+  user.any_editor never called or session.is_last_edit(error_lines.without_errors(shown))
 }
 
 // Nothing else is written, apart from the editor's file and the backup.

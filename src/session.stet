@@ -18,7 +18,15 @@ pub type Stop =
 // the first line begins with.
 pub fn own_text(contents: Str) -> Text { error_lines.remove(contents.trim_prefix("\u{feff}")) }
 
+// Whether this is what the officer saved when the editor last closed, less the error lines.
+pub spec fn is_last_edit(text: [u8]) -> Bool {
+  last user.any_editor returned :saved(edited)
+    and text == error_lines.without_errors(edited.trim_prefix("\u{feff}"))
+}
+
 fn open_editor(shown: Str, folder: Path, edit kept: Backup) {
+  claim if succeeds { is_last_edit(kept.text) }
+
   text = match user.any_editor(shown, folder, ".txt") {
     :saved(edited) => own_text(edited)
     :no_editor => fail Stop.no_editor
@@ -35,6 +43,8 @@ fn open_editor(shown: Str, folder: Path, edit kept: Backup) {
 pub fn edit_until_passed(edit kept: Backup, office: Office, folder: Path) -> Cable {
   open_editor(kept.text, folder, edit kept)
   loop {
+    invariant is_last_edit(kept.text)
+
     text = kept.text
     findings = match review.check(text, office) {
       :passed(cable) => return cable
