@@ -42,6 +42,13 @@ pub fn Backup.keep(edit self, text: Str) {
   proved require has_no_errors(text)
   claim @text == text
 
+  // A new text is written to the backup's file, or else the failure is recorded.
+  claim if text != old @text and @failure is none {
+    @file is some(file)
+      and ((any io.save(to, written) returned _ { to == file and written == text.bytes })
+        or any io.save_new(to, written) returned _ { to == file and written == text.bytes })
+  }
+
   if text == @text and @failure is none { return }
   @text = text
   @failure = none

@@ -36,6 +36,17 @@ claim before user.any_editor(shown, _, _) {
   user.any_editor never called or session.is_last_edit(error_lines.without_errors(shown))
 }
 
+// The cable is only replaced if it's still as it was before the editor first opened.
+claim before file_changes.snapshot(_, _) { user.any_editor never called }
+
+claim before Snapshot.replace_if_unchanged(seen, path, _) {
+  last file_changes.snapshot(from, _) returned taken and from == path and identical(seen, taken)
+}
+
+// Each edit goes to the backup before it's checked, and the backup stays until the cable is saved.
+claim before review.check(text, _) { last Backup.keep(_, kept) returned _ and kept == text }
+claim before Backup.discard(_) { Snapshot.replace_if_unchanged returned _ }
+
 // Nothing else is written, apart from the editor's file and the backup.
 claim never uses files except [
   files.read,
@@ -108,6 +119,8 @@ fn tell_where_text_is(kept: Backup) {
 }
 
 fn edit_cable(options: Options) -> u8 {
+  claim if succeeds { (result == 0) == (Snapshot.replace_if_unchanged returned _) }
+
   rules = load_office(options)
   path = options.cable.path()
   before = file_changes.snapshot(path)

@@ -205,3 +205,67 @@ test "text that a full disk won't take is printed" with scenarios {
     expect read_file("out/c") == "(U) old"
   })
 }
+
+// This editor saves a draft with no marking, and mends it once it's reopened. It prints each edit
+// that it has saved.
+fn steady_editor(_name: Str) -> u8 {
+  {
+    file: Path = "{Env.get("APP_FILE") else panic("the editor is given a file")}"
+    is_reopened = io.read_text(file).contains("ERROR")
+    io.save(file, if is_reopened { "(S) a" } else { "unmarked" })
+    io.write_stdout(if is_reopened { "[second edit]" } else { "[first edit]" })
+    0
+  } catch _ {
+    1
+  }
+}
+
+test "whatever fails, the cable is whole and an edit isn't lost" with scenarios {
+  scenarios.run(
+    main,
+    autostart: false,
+    settings: ["EDITOR=ed", "CABLEMARK_OFFICE=office.json"],
+    files: [("office.json", example), ("out/c", "(U) old")],
+    other_programs: steady_editor,
+    () => {
+      outcome = simulate(() => run_command("out/c"))
+      main_host().power_loss()
+      is_saved = read_file("out/c") == secret_cable
+      expect is_saved or outcome.exit_code != 0 and read_file("out/c") == "(U) old"
+
+      places = [outcome.stdout] + files_beside_cable().filter_map(name => read_file("out/{name}"))
+      has_first = places.any(text => text.contains("unmarked"))
+      has_second = places.any(text => text.contains("(S) a"))
+      was_killed = outcome.exit_code is not 0..=2
+      if outcome.stdout.contains("[second edit]") {
+        // A kill in the instant after the editor closes can lose that one edit.
+        expect has_second or has_first and was_killed
+      } else if outcome.stdout.contains("[first edit]") {
+        expect has_first or has_second or was_killed
+      }
+    },
+  )
+}
+
+test "--office comes before CABLEMARK_OFFICE" with scenarios {
+  with_officer(["(U) kite"], () => {
+    write_file("strict.json", `{"caveats": [], "terms": [{"term": "kite", "level": "C"}]}`)
+    expect run_command("out/c --office strict.json").exit_code == 1
+    expect read_file("out/c") is none
+    write_file("typed/3", "(U) kite")
+    expect run_command("out/c").exit_code == 0
+  })
+}
+
+test "a long cable is shown, reopened and saved in full" with scenarios {
+  start = "(U) a\n\n".repeat(100)
+  error = "#>> ERROR: Begin this paragraph with a marking: (U), (C), (S) or (TS). <<#"
+  with_officer(["{start}z", "{start}{error}\n(S) z"], () => {
+    write_file(each("out/c", "out/old"), start)
+    from = if read_file("out/c") is none { " --from out/old" } else { "" }
+    expect run_command("out/c{from}").exit_code == 0
+    expect read_file("shown/1") == start
+    expect read_file("shown/2") == "{start}{error}\nz"
+    expect read_file("out/c") == "SECRET\n\n{start}(S) z\n\nSECRET\n"
+  })
+}
