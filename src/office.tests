@@ -37,3 +37,15 @@ test "a term needs words and a known level" {
     == `the level of "kite" has to be U, C, S or TS`
   expect refusal(terms: `{"term": "?", "level": "S"}`) == `the term "?" has no letters or digits`
 }
+
+test "every caveat and term of a large office is read" {
+  numbers = List.filled_by(300, n => n)
+  shorts = ["U", "C", "S", "TS"]
+  caveats = numbers.map(n => "\{\"name\": \"NAME {n}\", \"short\": \"N{n}\"}").join(",")
+  listed = numbers.map(n => "\{\"term\": \"kite {n}\", \"level\": \"{shorts[n % 4]}\"}").join(",")
+  office = Office.parse("\{\"caveats\": [{caveats}], \"terms\": [{listed}]}")
+  expect office.caveats == numbers.map(n => Caveat { name: "NAME {n}", short: "N{n}" })
+  for n in numbers {
+    expect office.terms.found_in("kite {n}") == [Term { text: "kite {n}", level: Level.all[n % 4] }]
+  }
+}

@@ -48,6 +48,12 @@ fn find_stray_marking(text: Str, own: Marking, office: Office) -> Text? {
 
 // Returns a paragraph's lines, less its marking if that's valid.
 fn unmarked_lines(paragraph: [Str], office: Office) -> List<Str> {
+  claim result.size == paragraph.size
+  claim every at in 1..result.size { result[at] == paragraph[at] }
+  claim if result.size > 0 {
+    result[0] == paragraph[0] or unicode.trim(paragraph[0]).cut(')').1 == some(result[0])
+  }
+
   first = paragraph.first() else return []
   var texts = copy paragraph
   (_, rest) = markings.parse_portion(unicode.trim(first), office.caveats) catch _ { return texts }

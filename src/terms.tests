@@ -72,3 +72,18 @@ test "the search finds what comparing word by word does" (
   paragraph = words.map(((word, gap)) => word.text.upper_ascii() + gap.text).join("")
   expect found(listed.map(text => text[..]), paragraph).sorted() == expected.keys().sorted()
 }
+
+test "a long term is matched in full, and many terms are all found" {
+  long = "word ".repeat(100)
+  expect found(["{long}one", "{long}two"], "{long}two") == ["{long}two"]
+  many = List.filled_by(500, n => "project {n}")
+  expect found(many.map(text => text[..]), many.join(", ")) == many
+}
+
+test "a term needs the highest level that it's listed at" (listed: List<(Word, Level)>) {
+  terms = TermList.new(listed.map(((word, level)) => Term { text: word.text, level }))
+  for word in Word.all {
+    highest = listed.filter(entry => entry.0 == word).map(entry => Int(entry.1)).max()
+    expect terms.found_in(word.text).map(term => Int(term.level)).first() == highest
+  }
+}
