@@ -83,14 +83,16 @@ fn first_bracket(line: Str) -> Str? {
   if is_list_item or word != word.upper_ascii() { none } else { word }
 }
 
-fn letters_of(word: Str) -> Set<u8> { Set.of(word.bytes) }
+fn has_same_letters(word: Str, other: Str) -> Bool {
+  word.bytes.all(byte => other.bytes.has(byte)) and other.bytes.all(byte => word.bytes.has(byte))
+}
+
+const unspaced_titles: List<Text> = Level.all.map(level => level.title.replace(" ", ""))
 
 // Whether a word in capitals is a level's name, give or take a slip of the fingers.
 fn resembles_level(word: Str) -> Bool {
-  Level.all.any(level => {
-    letters_of(word) == letters_of(level.short)
-      or spelling.distance(word, level.title.replace(" ", ""), 1) is not none
-  })
+  Level.all.any(level => has_same_letters(word, level.short))
+    or unspaced_titles.any(title => spelling.distance(word, title, 1) is not none)
 }
 
 // As in "U.S.", "S. Korea" or "C-130".
@@ -113,7 +115,15 @@ fn resembles_marking(inside: Str, order: [Caveat]) -> Bool {
   resembles_level(words.first_items(1).join(""))
     or resembles_level(words.first_items(2).join(""))
     or starts_with_caveat(spaced, order)
-    or Level.all.any(level => starts_with_caveat(spaced.trim_prefix(level.short), order))
+    or Level.all.any(
+      level => spaced.strip_prefix(level.short) is some(rest) and starts_with_caveat(rest, order)
+    )
+}
+
+// Most lines do, and needn't be normalized.
+fn starts_with_plain_word(line: Str) -> Bool {
+  (word, _) = line.trim_start().cut(' ')
+  not word.is_empty() and word.bytes.all(byte => byte.is_letter())
 }
 
 // Whether a line may be meant as a new paragraph. This suspects more than `starts_like_portion`,
@@ -122,6 +132,7 @@ pub fn may_start_paragraph(line: Str, order: [Caveat]) -> Bool {
   claim if markings.marking_of(line, order) is not none { result }
 
   if markings.marking_of(line, order) is not none { return true }
+  if starts_with_plain_word(line) { return false }
   seen = as_seen(line)
   text = unicode.trim(seen)
   (word, _) = text.cut(' ')
