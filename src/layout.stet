@@ -102,6 +102,17 @@ pub fn Layout.of(lines: [Str], order: [Caveat]) -> Layout {
       paragraphs[0].start <= span.start and span.end <= paragraphs[paragraphs.size - 1].end
     }
 
+    invariant every span in paragraphs {
+      span.start == paragraphs[0].start
+        or is_blank(lines[span.start - 1])
+        or banners.has(span.start - 1)
+        or typos.may_start_paragraph(lines[span.start], order)
+    }
+
+    invariant if at > 0 and not is_blank(lines[at - 1]) and not banners.has(at - 1) {
+      paragraphs.size > 0 and paragraphs[paragraphs.size - 1].end == at
+    }
+
     invariant every index in 0..paragraphs.size - 1 { paragraphs[index].end < at }
     invariant every span in paragraphs {
       span.end == at
@@ -117,6 +128,17 @@ pub fn Layout.of(lines: [Str], order: [Caveat]) -> Layout {
     } else {
       paragraphs.push(Span { start: at, end: at + 1 })
     }
+  }
+
+  // A banner has only blank lines on one side, so it can't have paragraphs on both.
+  prove every span in paragraphs {
+    every at in banners {
+      if span.start < at { lines[at + 1..].all(line => is_blank(line)) }
+    }
+  }
+
+  prove every span in paragraphs {
+    every at in banners { span.end - 1 < at or at < paragraphs[0].start }
   }
 
   Layout { banners, paragraphs }
