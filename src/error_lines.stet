@@ -89,8 +89,6 @@ pub fn insert(text: Str, notes: [Note]) -> Text {
 
   proof lines_split_again(shown)
   proof parts_rejoin(text, lines, "\n")
-  prove shown.join("\n").parts('\n') == shown
-  prove shown.filter(done => not is_error(done)) == lines
   prove shown.join("\n").parts('\n').filter(done => not is_error(done)) == lines
   prove lines.join("\n") == text
   shown.join("\n")

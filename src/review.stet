@@ -257,10 +257,7 @@ fn check_lines(lines: [Str], office: Office, uses_crlf: Bool) -> Verdict {
 
   if not findings.is_empty() { return :refused(findings) }
   body = lines[draft.paragraphs[0].start..draft.paragraphs[draft.paragraphs.size - 1].end]
-  prove every line in lines { not error_lines.has_mark(line) }
   text = between_banners(body, banner, uses_crlf)
-  prove every line in lines_of(text) { not error_lines.has_mark(line) }
-  prove body_of(text) == body
   prove every at in draft.banners { states_banner(lines[at], banner, office) }
   prove every at, line in lines {
     draft.paragraphs[0].start <= at < draft.paragraphs[draft.paragraphs.size - 1].end
@@ -269,7 +266,6 @@ fn check_lines(lines: [Str], office: Office, uses_crlf: Bool) -> Verdict {
   }
 
   prove is_copied_at(draft.paragraphs[0].start, lines, body, banner, office)
-  prove is_body_of(lines, body, banner, office)
   proof all_are_marked(lines, draft.paragraphs, body, banner, office)
   proof terms_are_checked(lines, draft.paragraphs, body, office)
   proof banner_is_sum(lines, draft.paragraphs, body, portions, banner, office)

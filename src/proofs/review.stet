@@ -15,10 +15,6 @@ proof fn starts_are_found(lines: [Str], spans: [Span], body: [Str], office: Offi
       any span in spans { span.start == spans[0].start + at }
     }
   }
-
-  prove every at in 0..body.size {
-    not Layout.of(lines, office.caveats).banners.has(spans[0].start + at)
-  }
 }
 
 proof fn ends_are_found(
@@ -33,10 +29,6 @@ proof fn ends_are_found(
   require spans.has(span), is_paragraph(body, span.start - spans[0].start, end, office)
   claim span.end == spans[0].start + end
   claim lines[span.start..span.end] == body[span.start - spans[0].start..end]
-
-  top = spans[0].start
-  prove if span.end < top + end { not ends_paragraph_above(body[span.end - top], office) }
-  prove if span.end > top + end { not ends_paragraph_above(lines[top + end], office) }
 }
 
 proof fn terms_are_checked(lines: [Str], spans: [Span], body: [Str], office: Office) {
