@@ -9,6 +9,10 @@
   `1. (S) Text` is refused, and header lines such as the subject need a marking too.
 - **Does a paragraph "contain" a term that's only part of a word?** Here it doesn't, or a term such
   as ACE would force up every paragraph about peace. So the office has to list plurals too.
+- **Must a blank line divide paragraphs?** Here it needn't, so a mistyped marking on the next line has
+  to be told from text. One that's past recognizing, such as `(D)` or a Cyrillic `(С)`, passes as
+  part of the paragraph above. Refusing every line that begins with a bracket would close that gap,
+  and would also refuse lists such as `(a)`, `(b)`.
 - **Are there other levels than U, C, S and TS?** The spec says "such as". Here there are just these.
 
 ## Rules that must always hold

@@ -36,18 +36,36 @@ they're removed for you. Don't write inside one.
 [NOTES.md](NOTES.md) has the finer rules.
 
 ## What's proved
-- Apart from the editor's file and the backup, all that's ever saved is the text that the check made
-  of a draft that passed.
-- That text's first and last lines are the banner. Its level is the highest of the paragraphs', and
-  its caveats are exactly the union of theirs, in the office's order.
-- A draft passes only if all of its text, apart from banner lines, is in paragraphs that begin with
-  a known level, and no paragraph is marked below a term that was found in it.
-- A draft doesn't pass if any line has an error line's opening or closing mark.
-- Removing the error lines from a reopened draft gives back exactly the text that they were put into.
+Of the text that's saved:
+- It's your last edit, checked under the office that was loaded, with a banner above and below. All
+  that's left out of it is error lines, a byte order mark, blank lines at either end, and banners
+  that say the same as the saved one.
+- Every paragraph begins with a valid marking. A paragraph starts after a blank line, at any line
+  that begins with a valid marking, and at any that was taken for a mistyped one.
+- The banner's level is the highest of the paragraphs', and its caveats are exactly the union of
+  those written in their markings, by their full names, in the office's order.
+- No paragraph is marked below a term that was found in it.
+- No line has an error line's opening or closing mark.
+
+Of a run:
+- Removing the error lines from a reopened draft gives back exactly your last edit.
+- Nothing is written but the cable, the editor's file and the backup.
+- Each changed text is written to the backup before it's checked, unless that write fails. The backup
+  is only removed once the cable is saved.
+- The save is told to go ahead only if the cable is as it was before the editor first opened.
+
+The proofs say what holds if a cable is saved, and not that one ever is. They trust Stet's libraries
+to run the editor, read JSON, handle Unicode and write files.
 
 ## What's only tested
-- Reading a marking's caveats, spelling out the banner, and finding the terms.
-- Starting a paragraph at a marking with no blank line above it, and noticing one in mid-line.
-- That a correct draft passes, that a wrong banner doesn't, and that each error is in the right place.
-- That the paragraphs are copied unchanged between the banners.
-- That your text survives a failed editor, a power cut, a full disk or a second officer's save.
+- Finding the terms, and reading the office's file.
+- Telling a mistyped marking from ordinary text, and a blank line from one with text.
+- Noticing a marking in mid-line, a banner in the wrong place, or a character that was lost.
+- That a correct draft passes, and that each error is in the right place.
+- That the editor first shows the file that you named, and that the cable is saved under its name.
+- That your text survives a failed editor, a kill, a power cut, a failing disk or a second officer's
+  save, within the limits that NOTES.md gives.
+
+## What's checked as it runs
+A caveat's name has only capitals, digits, hyphens, commas and inner spaces. An office's file with
+any other is refused, and the proofs about the banner rely on that.
