@@ -1,6 +1,5 @@
 // Tells what's meant as a portion marking, even a mistyped one, from ordinary text in brackets.
 // Taking a marking for text would leave its level and its caveats out of the banner.
-import spelling
 import unicode
 import ./markings { Caveat, Level }
 
@@ -87,12 +86,25 @@ fn has_same_letters(word: Str, other: Str) -> Bool {
   word.bytes.all(byte => other.bytes.has(byte)) and other.bytes.all(byte => word.bytes.has(byte))
 }
 
+// A slip adds, drops or changes one letter, or swaps two neighbors.
+fn is_within_one_slip(typed: [u8], meant: [u8]) -> Bool {
+  var at = 0
+  while at < typed.size and at < meant.size and typed[at] == meant[at] { at += 1 }
+  if at == typed.size or at == meant.size { return (typed.size - meant.size).abs() <= 1 }
+
+  is_swapped = typed.get(at + 1) == meant[at] and meant.get(at + 1) == typed[at]
+  typed[at + 1..] == meant[at..]
+    or typed[at..] == meant[at + 1..]
+    or typed[at + 1..] == meant[at + 1..]
+    or is_swapped and typed[at + 2..] == meant[at + 2..]
+}
+
 const unspaced_titles: List<Text> = Level.all.map(level => level.title.replace(" ", ""))
 
 // Whether a word in capitals is a level's name, give or take a slip of the fingers.
 fn resembles_level(word: Str) -> Bool {
   Level.all.any(level => has_same_letters(word, level.short))
-    or unspaced_titles.any(title => spelling.distance(word, title, 1) is not none)
+    or unspaced_titles.any(title => is_within_one_slip(word, title))
 }
 
 // As in "U.S.", "S. Korea" or "C-130".

@@ -104,3 +104,8 @@ test "a list item, a name or a remark doesn't start a paragraph" {
   )
   expect not may_start_paragraph("{opening} and so on", order)
 }
+
+test "a level's title is recognized after one slip, but not after two" {
+  expect resembles_level(each("SECRET", "SECRE", "SECRETS", "ECRET", "SECCRET", "SEKRET", "SECRTE"))
+  expect not resembles_level(each("", "SECR", "SECRETLY", "SEKRED", "ESCRTE"))
+}
