@@ -257,7 +257,13 @@ fn check_lines(lines: [Str], office: Office, uses_crlf: Bool) -> Verdict {
 
   if not findings.is_empty() { return :refused(findings) }
   body = lines[draft.paragraphs[0].start..draft.paragraphs[draft.paragraphs.size - 1].end]
+
+  // The body's lines passed `line_problem`, and the banners add no mark of an error line.
+  prove every line in lines { not error_lines.has_mark(line) }
   text = between_banners(body, banner, uses_crlf)
+
+  // So what's known of the body is known of the saved text.
+  prove body_of(text) == body and every line in lines_of(text) { not error_lines.has_mark(line) }
   prove every at in draft.banners { states_banner(lines[at], banner, office) }
   prove every at, line in lines {
     draft.paragraphs[0].start <= at < draft.paragraphs[draft.paragraphs.size - 1].end
