@@ -29,6 +29,10 @@ test "text after a line that only looks blank needs its own marking" {
   expect problems_in("(U) a\n{gap}\n(U) b") == []
 }
 
+test "a paragraph can't hide behind a line break that isn't LF" {
+  expect saved(each("(U) a\r\rb", "(U) a\u{2029}b", "(U) a\r\r\nb", "(U) a\n\u{0}\nb")) is none
+}
+
 test "a paragraph can't be marked below its terms" {
   expect problems_in("(S) Blue Heron\n\n(TS) Blue Heron, NIGHTJAR\n\n(U) Blue\n\n(U) Heron") == []
   expect problems_in("(U) a\n\n(C) Meet blue\nheron at the safe house about Nightjar.")
