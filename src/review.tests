@@ -211,3 +211,31 @@ test "any jumble is either saved under a high enough banner, or has errors that 
     }
   }
 }
+
+// What may stand between two pieces of text. `breaks` counts the lines that it ends, for a reader
+// whose software follows Unicode. The others all take up no ink.
+table Spacer          | text: Str  | breaks: Int {
+  lf                  | "\n"       | 1
+  cr                  | "\r"       | 1
+  vertical_tab        | "\u{b}"    | 1
+  form_feed           | "\u{c}"    | 2
+  next_line           | "\u{85}"   | 1
+  line_separator      | "\u{2028}" | 1
+  paragraph_separator | "\u{2029}" | 2
+  space               | " "        | 0
+  tab                 | "\t"       | 0
+  null                | "\u{0}"    | 0
+  end_of_file         | "\u{1a}"   | 0
+  zero_width_space    | "\u{200b}" | 0
+  braille_blank       | "\u{2800}" | 0
+}
+
+test "text that a reader sees after a blank line is never saved without a marking" {
+  spacers = [each(Spacer.all), each(Spacer.all), each(Spacer.all)]
+  gap = spacers.map(spacer => spacer.text).join("")
+  breaks = spacers.sum(spacer => spacer.breaks) - gap.count("\r\n")
+  if breaks >= 2 { expect saved("(U) a{gap}b") is none }
+  if spacers.all(spacer => spacer is :lf | :space | :tab) {
+    expect saved("(U) a{gap}(U) b") is not none
+  }
+}
