@@ -30,7 +30,8 @@
   `(Secert)`, `(S NF)`, `(NF)`, `[S]` and `S//NF)` do. If it's only text, such as `(Secret Service)`,
   move the line break. `(c)` and `C)` are taken for list items, and `(U.S.)` and `(C-130)` for names.
   A marking may be indented, and has to fit on one line.
-- A line with only spaces and invisible characters is blank. Only LF or CR LF ends a line.
+- A line with only spaces and invisible characters is blank. Only LF or CR LF ends a line. Any
+  other line break in a line of text is an error, and so is any control character but a tab.
 - A marking in mid-line is an error if it's invalid, or has a higher level or another caveat than
   its paragraph's. That includes `(Secret)`, `(S NF)` and `(SS//NF)`. One letter that's attached to a
   word, as in `DOCUMENT(S)`, isn't a marking, and nor is the word `(secret)`.

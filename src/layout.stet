@@ -12,10 +12,25 @@ pub data Layout { banners: List<Size>, paragraphs: List<Span> }
 // A line that only looks blank counts too, since a reader takes it for the end of a paragraph.
 pub fn is_blank(line: Str) -> Bool {
   for c in line.chars {
-    if not c.is_space() and not unicode.is_default_ignorable(c) { return false }
+    is_braille_blank = c == '\u{2800}'
+    if not c.is_space() and not unicode.is_default_ignorable(c) and not is_braille_blank {
+      return false
+    }
   }
 
   true
+}
+
+// Finds a character that could show a line of text as several, or hide a part of it.
+pub fn find_control(line: Str) -> Char? {
+  if is_blank(line) { return none }
+  for c in line.trim_suffix("\r").chars {
+    if c != '\t' and c is '\u{0}'..='\u{1f}' | '\u{7f}'..='\u{9f}' | '\u{2028}' | '\u{2029}' {
+      return c
+    }
+  }
+
+  none
 }
 
 pub fn is_like_banner(line: Str) -> Bool { markings.banner_level(unicode.trim(line)) is not none }

@@ -13,6 +13,7 @@ pub type Problem =
   | misplaced_banner
   | damaged_error_line
   | unreadable_character
+  | control_character(Char)
   | no_paragraphs
 
 // Keeps an error line short, however much of the draft it's about.
@@ -43,6 +44,7 @@ pub fn Problem.message(self, office: Office) -> Text {
     :damaged_error_line => "The next line has part of an error line. Delete that part."
     :unreadable_character =>
       "The next line has a character that was lost. Retype it, and save as UTF-8."
+    :control_character(c) => "The next line has the control character U+{Int(c).hex(4).upper_ascii()}. Delete it, and end lines with LF or CR LF."
     :no_paragraphs => "A cable needs at least one paragraph."
   }
 }

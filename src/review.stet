@@ -143,6 +143,7 @@ fn line_problem(line: Str, is_banner: Bool) -> Problem? {
 
   // This stands for bytes that weren't UTF-8, which may have been part of a sensitive term.
   if line.contains("\u{fffd}") { return :unreadable_character }
+  if layout.find_control(line) is some(c) { return :control_character(c) }
   if layout.is_like_banner(line) and not is_banner { return :misplaced_banner }
   none
 }

@@ -31,6 +31,8 @@ test "text after a line that only looks blank needs its own marking" {
 
 test "a paragraph can't hide behind a line break that isn't LF" {
   expect saved(each("(U) a\r\rb", "(U) a\u{2029}b", "(U) a\r\r\nb", "(U) a\n\u{0}\nb")) is none
+  expect problems_in("(U) a\nb\u{2029}c") == [(1, :control_character('\u{2029}'))]
+  expect problems_in("(U) a\tb\r\n\u{c}\r\n(U) c") == []
 }
 
 test "a paragraph can't be marked below its terms" {
