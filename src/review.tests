@@ -74,6 +74,12 @@ test "a line that may be a new paragraph has to be marked, though its words are 
   expect problems_in("(U) One {opening}\nTwo.") == []
 }
 
+test "a marking that only looks valid isn't taken for text" {
+  marking = each("(\u{421})", "(\u{422}S)", "(\u{200b}S)", "\u{ff08}S//NF\u{ff09}")
+  expect problems_in("(U) One.\n{marking} Two.") is [(1, :bad_marking(_))]
+  expect problems_in("(U) One. {marking} Two.") is [(0, :stray_marking(_))]
+}
+
 test "a line that can't be saved as it is, is refused" {
   expect problems_in("(S) THIS IS\nSECRET") == [(1, :misplaced_banner)]
   expect problems_in("(U) a\nTOP SECRET\n(U) b") == [(1, :misplaced_banner)]
