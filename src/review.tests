@@ -247,3 +247,31 @@ test "text that a reader sees after a blank line is never saved without a markin
     expect saved("(U) a{gap}(U) b") is not none
   }
 }
+
+table Disguise | plain: Str | lookalike: Str {
+  cyrillic_c   | "C"        | "\u{421}"
+  cyrillic_s   | "S"        | "\u{405}"
+  cyrillic_t   | "T"        | "\u{422}"
+  cyrillic_o   | "O"        | "\u{41e}"
+  greek_n      | "N"        | "\u{39d}"
+  greek_t      | "T"        | "\u{3a4}"
+  wide_s       | "S"        | "\u{ff33}"
+  wide_open    | "("        | "\u{ff08}"
+  wide_close   | ")"        | "\u{ff09}"
+  wide_slash   | "/"        | "\u{ff0f}"
+  after_open   | "("        | "(\u{200b}"
+  before_close | ")"        | "\u{200e})"
+}
+
+test "a marking is never left out of the banner, whichever lookalikes it's typed with" {
+  var marking: Text = each("(C)", "(S)", "(TS)", "(U//NF)", "(C//OC/NF)")
+  for disguise in [each(Disguise.all), each(Disguise.all)] {
+    marking = marking.replace(disguise.plain, disguise.lookalike)
+  }
+
+  for gap in [" ", "\n", "\n2. ", "\n\n"] {
+    if saved("(U) One.{gap}{marking} Two.") is some(cable) {
+      expect not cable.starts_with("UNCLASSIFIED\n")
+    }
+  }
+}
