@@ -10,7 +10,7 @@
 - **Does a paragraph "contain" a term that's only part of a word?** Here it doesn't, or a term such
   as ACE would force up every paragraph about peace. So the office has to list plurals too.
 - **Must a blank line divide paragraphs?** Here it needn't, so a mistyped marking on the next line has
-  to be told from text. One that's past recognizing, such as `(D)` or a Cyrillic `(С)`, passes as
+  to be told from text. One that's past recognizing, such as `(D)`, passes as
   part of the paragraph above. Refusing every line that begins with a bracket would close that gap,
   and would also refuse lists such as `(a)`, `(b)`.
 - **Are there other levels than U, C, S and TS?** The spec says "such as". Here there are just these.
@@ -35,6 +35,8 @@
 - A marking in mid-line is an error if it's invalid, or has a higher level or another caveat than
   its paragraph's. That includes `(Secret)`, `(S NF)` and `(SS//NF)`. One letter that's attached to a
   word, as in `DOCUMENT(S)`, isn't a marking, and nor is the word `(secret)`.
+- A marking that's typed with invisible or full-width characters, or with Cyrillic or Greek capitals
+  that look like Latin ones, is noticed as if it were plain, but can't mark a paragraph.
 - A banner is in capitals, alone on the first line, or on the last after a blank one. A line that
   reads as a banner anywhere else is an error.
 - While paragraphs have errors, a banner that's too high isn't reported, since they may yet need it.

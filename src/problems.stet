@@ -22,6 +22,8 @@ fn quoted(text: Str) -> Text { "\"{unicode.truncate(text, 30, "...")}\"" }
 fn explain(mistake: Mistake, office: Office) -> Text {
   match mistake {
     :missing => "Begin this paragraph with a marking: (U), (C), (S) or (TS)."
+    :unknown_level(word) | :unknown_caveat(word) if not word.is_ascii() =>
+      "{quoted(word)} has a character that's invisible or not plain Latin. Retype it."
     :unknown_level(word) => "{quoted(word)} isn't a level. Use U, C, S or TS."
     :single_slash => "Put two slashes between the level and its caveats."
     :unknown_caveat(word) => {

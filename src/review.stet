@@ -100,7 +100,10 @@ fn check_paragraph(
 
   own = try marking
   for offset, text in unmarked_lines(lines[span.start..span.end], office) {
-    if find_stray_marking(text, own, office) is some(stray) {
+    // Both forms are searched, since the (S) after a footnote's raised 2 looks like "2(S)" as seen.
+    found = find_stray_marking(text, own, office)
+      else find_stray_marking(typos.as_seen(text), own, office)
+    if found is some(stray) {
       findings.push(Finding { line: span.start + offset, problem: :stray_marking(stray) })
     }
   }

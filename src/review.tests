@@ -78,6 +78,7 @@ test "a marking that only looks valid isn't taken for text" {
   marking = each("(\u{421})", "(\u{422}S)", "(\u{200b}S)", "\u{ff08}S//NF\u{ff09}")
   expect problems_in("(U) One.\n{marking} Two.") is [(1, :bad_marking(_))]
   expect problems_in("(U) One. {marking} Two.") is [(0, :stray_marking(_))]
+  expect problems_in("(U) One.\u{b2}(S) Two.") == [(0, :stray_marking("(S)"))]
 }
 
 test "a line that can't be saved as it is, is refused" {

@@ -58,12 +58,31 @@ pub fn starts_like_portion(text: Str, order: [Caveat]) -> Bool {
   spell_a_marking(spaced_words(head), order) or spell_a_marking(spaced_words(inside), order)
 }
 
-// Returns the line as it looks on a screen, with no invisible or full-width characters.
-fn as_seen(line: Str) -> Text {
+// Returns the Latin capital that a Cyrillic or a Greek one looks like, or else `c`.
+table as_latin(c: Char) -> Char {
+  '\u{410}' or '\u{391}' => 'A'
+  '\u{412}' or '\u{392}' => 'B'
+  '\u{421}'              => 'C'
+  '\u{415}' or '\u{395}' => 'E'
+  '\u{41d}' or '\u{397}' => 'H'
+  '\u{406}' or '\u{399}' => 'I'
+  '\u{41a}' or '\u{39a}' => 'K'
+  '\u{41c}' or '\u{39c}' => 'M'
+  '\u{39d}'              => 'N'
+  '\u{41e}' or '\u{39f}' => 'O'
+  '\u{420}' or '\u{3a1}' => 'P'
+  '\u{405}'              => 'S'
+  '\u{422}' or '\u{3a4}' => 'T'
+  '\u{425}' or '\u{3a7}' => 'X'
+  else                   => c
+}
+
+// Returns the line as it looks on a screen, with no invisible, full-width or lookalike characters.
+pub fn as_seen(line: Str) -> Text {
   if line.is_ascii() { return line }
   var seen = ""
   for c in unicode.nfkc(line).chars {
-    if not unicode.is_default_ignorable(c) { seen.push_char(c) }
+    if not unicode.is_default_ignorable(c) { seen.push_char(as_latin(c)) }
   }
 
   seen
