@@ -61,6 +61,10 @@ test "a mistyped marking doesn't pass as part of the paragraph above" {
   expect problems_in("(U) The attaché(s) will\n(a) go,\n(b) see and\n(c) report.") == []
 }
 
+test "a plural (s) may follow an accent that's a character of its own" {
+  expect problems_in("(U) The attache\u{301}(s) will go.") == []
+}
+
 test "a marking with a wrong separator or level is refused, wherever it stands" {
   word = each("S NF", "S-NF", "SS", "Secret")
   marking = if word == "SS" { "(SS//NF)" } else { "({word})" }
