@@ -21,7 +21,7 @@ pub type Verdict = passed(Cable) | refused(List<Finding>)
 
 // A single letter in brackets that ends a word, as in "DOCUMENT(S)" or "section 3(C)".
 fn is_suffix(before: Str, after_bracket: Str) -> Bool {
-  before.char_list().last() is some(c)
+  unicode.nfc(before).char_list().last() is some(c)
     and (unicode.is_letter(c) or c.is_digit())
     and after_bracket.get(1) == ')'
 }
