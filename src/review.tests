@@ -78,6 +78,11 @@ test "a line that may be a new paragraph has to be marked, though its words are 
   expect problems_in("(U) One {opening}\nTwo.") == []
 }
 
+test "a paragraph with an unknown marking doesn't pass as part of the one above" {
+  marking = each("(D)", "(TD)", "(SBU)", "(NATO SECRET)", "(c)", "C)", "S//NF")
+  expect problems_in("(U) One.\n{marking} Two.") is [(1, _)]
+}
+
 test "a marking that only looks valid isn't taken for text" {
   marking = each("(\u{421})", "(\u{422}S)", "(\u{200b}S)", "\u{ff08}S//NF\u{ff09}")
   expect problems_in("(U) One.\n{marking} Two.") is [(1, :bad_marking(_))]
