@@ -285,3 +285,21 @@ test "a marking is never left out of the banner, whichever lookalikes it's typed
     }
   }
 }
+
+test "no slip in a level's letters lets a paragraph pass under the marking above it" {
+  level = each("C", "S", "TS")
+  var slips: List<Text> = [level.lower_ascii()]
+  for key in "ABCDEFGHIJKLMNOPQRSTUVWXYZ".chars {
+    for at in 0..=level.size {
+      slips.push("{level[..at]}{key}{level[at..]}")
+      if at < level.size { slips.push("{level[..at]}{key}{level[at + 1..]}") }
+    }
+  }
+
+  sentence = each(" Two.", "Two.", " 2 came.", " \"Two.\"", "\nTwo.")
+  passed = slips.filter(slip => {
+    marking_of("({slip})", []) is none and saved("(U) One.\n({slip}){sentence}") is not none
+  })
+
+  expect passed == []
+}
