@@ -10,9 +10,9 @@
 - **Does a paragraph "contain" a term that's only part of a word?** Here it doesn't, or a term such
   as ACE would force up every paragraph about peace. So the office has to list plurals too.
 - **Must a blank line divide paragraphs?** Here it needn't, so a mistyped marking on the next line has
-  to be told from text. One that's past recognizing, such as `(D)`, passes as
-  part of the paragraph above. Refusing every line that begins with a bracket would close that gap,
-  and would also refuse lists such as `(a)`, `(b)`.
+  to be told from text. What passes as part of the paragraph above is a line with no marking at all,
+  even if it's indented or numbered, and one such as `(5) Two`, `<S> Two` or `(SBU) two`. Treating
+  every line as a paragraph would close that gap, and would rule out wrapped text and lists.
 - **Are there other levels than U, C, S and TS?** The spec says "such as". Here there are just these.
 
 ## Rules that must always hold
@@ -27,9 +27,12 @@
 ## Other rules
 - A paragraph starts after a blank line, and at any line that begins with a marking, even a mistyped
   one. That's a bracket that starts with a level or a caveat, give or take a slip, as `(s)`,
-  `(Secert)`, `(S NF)`, `(NF)`, `[S]` and `S//NF)` do. If it's only text, such as `(Secret Service)`,
-  move the line break. `(c)` and `C)` are taken for list items, and `(U.S.)` and `(C-130)` for names.
-  A marking may be indented, and has to fit on one line.
+  `(Secert)`, `(S NF)`, `(NF)`, `[S]` and `S//NF` do. If it's only text, such as `(Secret Service)`,
+  move the line break. `(U.S.)` and `(C-130)` are taken for names. A marking may be indented, and has
+  to fit on one line.
+- A line that begins with `(c)`, `C)` or a word or two of capitals in brackets, as `(SBU) Two` does,
+  is an error. That's unless a small letter, a period, a comma or a semicolon comes next, or it's a
+  list's letter and the paragraph has the letter before or after it too.
 - A line with only spaces and invisible characters is blank. Only LF or CR LF ends a line. Any
   other line break in a line of text is an error, and so is any control character but a tab.
 - A marking in mid-line is an error if it's invalid, or has a higher level or another caveat than

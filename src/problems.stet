@@ -8,6 +8,7 @@ pub type Problem =
   | bad_marking(Mistake)
   | marked_too_low(Term)
   | stray_marking(Text)
+  | unknown_marking(Text)
   | bad_banner(Mistake)
   | wrong_banner(Marking)
   | misplaced_banner
@@ -39,6 +40,7 @@ pub fn Problem.message(self, office: Office) -> Text {
     :marked_too_low(term) =>
       "\"{term.text}\" needs a paragraph marked at least ({term.level.short})."
     :stray_marking(text) => "The paragraph's marking doesn't cover {quoted(text)} in the next line. Start a paragraph there, or reword it."
+    :unknown_marking(label) => "{quoted(label)} isn't a valid marking. If the next line isn't a new paragraph, join it to the one above."
     :bad_banner(mistake) => "The banner is wrong. {explain(mistake, office)}"
     :wrong_banner(banner) =>
       "The paragraphs add up to {banner.banner_text()}. Mend them, or mend or delete this banner."

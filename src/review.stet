@@ -99,7 +99,12 @@ fn check_paragraph(
   }
 
   own = try marking
-  for offset, text in unmarked_lines(lines[span.start..span.end], office) {
+  texts = unmarked_lines(lines[span.start..span.end], office)
+  for (offset, label) in typos.find_unknown_markings(texts) {
+    findings.push(Finding { line: span.start + offset, problem: :unknown_marking(label) })
+  }
+
+  for offset, text in texts {
     // Both forms are searched, since the (S) after a footnote's raised 2 looks like "2(S)" as seen.
     found = find_stray_marking(text, own, office)
       else find_stray_marking(typos.as_seen(text), own, office)

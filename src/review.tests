@@ -81,6 +81,22 @@ test "a line that may be a new paragraph has to be marked, though its words are 
 test "a paragraph with an unknown marking doesn't pass as part of the one above" {
   marking = each("(D)", "(TD)", "(SBU)", "(NATO SECRET)", "(c)", "C)", "S//NF")
   expect problems_in("(U) One.\n{marking} Two.") is [(1, _)]
+  expect problems_in("(C) One.\n(D) Two.") == [(1, :unknown_marking("D"))]
+}
+
+test "a list, or a sentence that's wrapped before a bracket, stays one paragraph" {
+  text = each(
+    "REF: (A) STATE 1\n(B) STATE 2",
+    "Steps:\n(A) Go.\n(B) See.",
+    "Steps:\n(a) Go.\n(b) See.\n(c) Report.",
+    "Steps:\nA) Go.\nB) See.\nC) Report.",
+    "Steps:\n(1) Go.\n(2) See.",
+    "The agency\n(IAEA) said so.",
+    "We met the agency\n(IAEA). It agreed.",
+    "See paragraph\n(c) of the act.",
+    "WE MET.\n(SEE THE ANNEX) THEY AGREED.",
+  )
+  expect problems_in("(U) {text}") == []
 }
 
 test "a marking that only looks valid isn't taken for text" {
@@ -92,6 +108,7 @@ test "a marking that only looks valid isn't taken for text" {
 
 test "a line that can't be saved as it is, is refused" {
   expect problems_in("(S) THIS IS\nSECRET") == [(1, :misplaced_banner)]
+  expect problems_in("(S//NF) a\nSECRET//NOFORN") == [(1, :misplaced_banner)]
   expect problems_in("(U) a\nTOP SECRET\n(U) b") == [(1, :misplaced_banner)]
   expect problems_in("(S) #>> ERROR: a <<#\nb") == [(0, :damaged_error_line)]
   expect problems_in("(U) Blue H\u{fffd}ron") == [(0, :unreadable_character)]

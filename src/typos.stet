@@ -168,5 +168,52 @@ pub fn may_start_paragraph(line: Str, order: [Caveat]) -> Bool {
   text = unicode.trim(seen)
   (word, _) = text.cut(' ')
   if word.has(')') and word.contains("//") and not word.contains("://") { return true }
+  if word.contains("//") and spell_a_marking(spaced_words(word), order) {
+    return markings.banner_level(word) is none
+  }
+
   first_bracket(text) is some(inside) and resembles_marking(inside, order)
+}
+
+// Returns the label of a line that has the shape of a marked paragraph: a word or two of capitals
+// in brackets, and then a new sentence.
+fn leading_label(line: Str) -> Text? {
+  if starts_with_plain_word(line) { return none }
+  seen = as_seen(line)
+  (opening, some(rest)) = unicode.trim(seen).cut(')') else return none
+  label = try (if opening == "C" { opening } else { opening.strip_prefix("(") })
+  is_capitals = label.char_list().all(c => c == ' ' or unicode.is_upper(c))
+  if not (label == "c" or is_capitals and label.words().count() is 1..=2) { return none }
+
+  goes_on = unicode.trim(rest).char_list().first() is some(c)
+    and (unicode.is_lower(c) or c is '.' | ',' | ';')
+  if goes_on { none } else { label }
+}
+
+// The letters that stand as "(a)" does anywhere in the lines, or as "a)" does at the start of one.
+fn list_letters(lines: [Str]) -> Set<Int> {
+  var letters = Set<Int>()
+  for line in lines {
+    for piece in line.trim_start().split('(') {
+      if piece.get(1) == ')' { _ = letters.add(Int(piece[0])) }
+    }
+  }
+
+  letters
+}
+
+// Finds each line after a paragraph's first that begins with a marking that nobody knows, such as
+// "(D) Two." or "(SBU) Two.", and returns its position and its label. A letter is an item in a list
+// instead, if the paragraph has the letter before it or after it too.
+pub fn find_unknown_markings(paragraph: [Str]) -> List<(Size, Text)> {
+  var found = List<(Size, Text)>()
+  for at in 1..paragraph.size {
+    if leading_label(paragraph[at]) is some(label) { found.push((at, label)) }
+  }
+
+  if found.is_empty() { return found }
+  letters = list_letters(paragraph)
+  found.filter(((_, label)) => {
+    label.size != 1 or not (letters.has(Int(label[0]) - 1) or letters.has(Int(label[0]) + 1))
+  })
 }
