@@ -99,6 +99,10 @@ test "a list, or a sentence that's wrapped before a bracket, stays one paragraph
   expect problems_in("(U) {text}") == []
 }
 
+test "a caveat that's just outside its marking isn't taken for text" {
+  expect saved(each("(S)//NF One.", "(S)(NF) One.", "(S) (NOFORN) One.", "(S//OC)/NF One.")) is none
+}
+
 test "a marking that only looks valid isn't taken for text" {
   marking = each("(\u{421})", "(\u{422}S)", "(\u{200b}S)", "\u{ff08}S//NF\u{ff09}")
   expect problems_in("(U) One.\n{marking} Two.") is [(1, :bad_marking(_))]
