@@ -324,3 +324,14 @@ test "no slip in a level's letters lets a paragraph pass under the marking above
 
   expect passed == []
 }
+
+test "no caveat drops out of the banner, wherever the marking's bracket is closed" {
+  marking = each("(U//NF", "(S//OC/NF", "(TS//EXDIS/NOFORN")
+  for at in 1..=marking.size {
+    for (close, end) in [(")", ""), (") ", ""), (")", ")"), (")(", ")"), (") [", "]")] {
+      if saved("{marking[..at]}{close}{marking[at..]}{end} One.") is some(cable) {
+        expect cable.lines()[0].contains("NOFORN")
+      }
+    }
+  }
+}
