@@ -35,6 +35,8 @@
   list's letter and the paragraph has the letter before or after it too.
 - A line with only spaces and invisible characters is blank. Only LF or CR LF ends a line. Any
   other line break in a line of text is an error, and so is any control character but a tab.
+- A caveat in brackets or after a slash, just behind a paragraph's marking, is an error, as in
+  `(S) (NF)` and `(S)//NF`.
 - A marking in mid-line is an error if it's invalid, or has a higher level or another caveat than
   its paragraph's. That includes `(Secret)`, `(S NF)` and `(SS//NF)`. One letter that's attached to a
   word, as in `DOCUMENT(S)`, isn't a marking, and nor is the word `(secret)`.

@@ -7,6 +7,7 @@ import ./terms { Term }
 pub type Problem =
   | bad_marking(Mistake)
   | marked_too_low(Term)
+  | loose_caveat
   | stray_marking(Text)
   | unknown_marking(Text)
   | bad_banner(Mistake)
@@ -39,6 +40,7 @@ pub fn Problem.message(self, office: Office) -> Text {
     :bad_marking(mistake) => explain(mistake, office)
     :marked_too_low(term) =>
       "\"{term.text}\" needs a paragraph marked at least ({term.level.short})."
+    :loose_caveat => "Put the caveats inside the marking's brackets, after two slashes."
     :stray_marking(text) => "The paragraph's marking doesn't cover {quoted(text)} in the next line. Start a paragraph there, or reword it."
     :unknown_marking(label) => "{quoted(label)} isn't a valid marking. If the next line isn't a new paragraph, join it to the one above."
     :bad_banner(mistake) => "The banner is wrong. {explain(mistake, office)}"

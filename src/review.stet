@@ -100,6 +100,10 @@ fn check_paragraph(
 
   own = try marking
   texts = unmarked_lines(lines[span.start..span.end], office)
+  if typos.starts_with_loose_caveat(texts[0], office.caveats) {
+    findings.push(Finding { line: span.start, problem: :loose_caveat })
+  }
+
   for (offset, label) in typos.find_unknown_markings(texts) {
     findings.push(Finding { line: span.start + offset, problem: :unknown_marking(label) })
   }

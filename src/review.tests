@@ -101,6 +101,8 @@ test "a list, or a sentence that's wrapped before a bracket, stays one paragraph
 
 test "a caveat that's just outside its marking isn't taken for text" {
   expect saved(each("(S)//NF One.", "(S)(NF) One.", "(S) (NOFORN) One.", "(S//OC)/NF One.")) is none
+  expect problems_in("(S)//NOFRON One.") == [(0, :loose_caveat)]
+  expect problems_in(each("(U) /s/ Smith", "(U) (Ocean) trade", "(U) NOFORN is a caveat.")) == []
 }
 
 test "a marking that only looks valid isn't taken for text" {

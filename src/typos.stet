@@ -151,6 +151,17 @@ fn resembles_marking(inside: Str, order: [Caveat]) -> Bool {
     )
 }
 
+// Whether the text after a marking begins with a caveat that was meant to be in it, as in "(S)//NF"
+// or "(S) (NF)".
+pub fn starts_with_loose_caveat(text: Str, order: [Caveat]) -> Bool {
+  if starts_with_plain_word(text) { return false }
+  seen = as_seen(text)
+  (opening, rest) = unicode.split_prefix_where(unicode.trim(seen), c => c is '/' | '(' | '[' | '{')
+  inside = rest[..rest.find_in(ascii_set(")]}")) else rest.size]
+  opening.contains("//")
+    or not opening.is_empty() and starts_with_caveat(spaced_words(inside), order)
+}
+
 // Most lines do, and needn't be normalized.
 fn starts_with_plain_word(line: Str) -> Bool {
   (word, _) = line.trim_start().cut(' ')
