@@ -120,6 +120,11 @@ test "a line that can't be saved as it is, is refused" {
   expect problems_in("(U) Blue H\u{fffd}ron") == [(0, :unreadable_character)]
 }
 
+test "a mistyped banner under the last paragraph isn't saved as its text" {
+  line = each("SECRET //NOFORN", "SECRET NOFORN", "S E C R E T", "TOP\u{a0}SECRET")
+  expect problems_in("(U) a\n{line}") == [(1, :misplaced_banner)]
+}
+
 test "a banner that's missing or written another way is corrected" {
   body = "  (S//NF) a  \nb\n\n\n(U//OC) c"
   top = each("", "\n", "SECRET//NF/OC\n", "  SECRET//NOFORN/ORCON \n\n\n")
