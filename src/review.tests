@@ -342,3 +342,14 @@ test "no caveat drops out of the banner, wherever the marking's bracket is close
     }
   }
 }
+
+test "a cable is never saved with a higher banner inside it, however that's spaced" {
+  title = each("CONFIDENTIAL", "SECRET", "TOP SECRET")
+  spaced_out = title.replace(" ", "").char_list().map(c => "{c}").join(" ")
+  for level in [title, spaced_out, title.replace(" ", "  "), "{title}\u{200b}"] {
+    for caveats in ["", "//NF", " //NOFORN", " // NOFORN", " NOFORN", "-OC/NF", ", EXDIS"] {
+      expect saved("(U) a\n{level}{caveats}") is none
+      expect saved("(U) a\n  {level}{caveats}\r\n(U) b") is none
+    }
+  }
+}
