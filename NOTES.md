@@ -43,7 +43,7 @@
 - A marking that's typed with invisible or full-width characters, or with Cyrillic or Greek capitals
   that look like Latin ones, is noticed as if it were plain, but can't mark a paragraph.
 - A banner is in capitals, alone on the first line, or on the last after a blank one. A line that
-  reads as a banner anywhere else is an error.
+  reads as a banner anywhere else is an error, even if it's spaced as `S E C R E T` or `SECRET NOFORN`.
 - While paragraphs have errors, a banner that's too high isn't reported, since they may yet need it.
 - Caveats may be typed in any order, by either name, and at any level. Their names are made of
   capitals, digits, hyphens, commas and spaces, so each `REL TO …` list is a caveat of its own.

@@ -109,6 +109,13 @@ fn check_paragraph(
   }
 
   for offset, text in texts {
+    // `line_problem` reports a banner that's spelled correctly.
+    if offset > 0
+        and typos.resembles_banner(text, office.caveats)
+        and not layout.is_like_banner(text) {
+      findings.push(Finding { line: span.start + offset, problem: :misplaced_banner })
+    }
+
     // Both forms are searched, since the (S) after a footnote's raised 2 looks like "2(S)" as seen.
     found = find_stray_marking(text, own, office)
       else find_stray_marking(typos.as_seen(text), own, office)

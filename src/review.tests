@@ -125,6 +125,11 @@ test "a mistyped banner under the last paragraph isn't saved as its text" {
   expect problems_in("(U) a\n{line}") == [(1, :misplaced_banner)]
 }
 
+test "a sentence may be wrapped before the name of a level" {
+  line = each("SECRET.", "SECRET,", "secret", "SECRET OCEAN TALKS", "SECRETARY", "TOP")
+  expect problems_in("(U) IT IS THE\n{line}") == []
+}
+
 test "a banner that's missing or written another way is corrected" {
   body = "  (S//NF) a  \nb\n\n\n(U//OC) c"
   top = each("", "\n", "SECRET//NF/OC\n", "  SECRET//NOFORN/ORCON \n\n\n")

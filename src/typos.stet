@@ -126,6 +126,26 @@ fn resembles_level(word: Str) -> Bool {
     or unspaced_titles.any(title => is_within_one_slip(word, title))
 }
 
+// Returns what follows the letters, which may have spaces between them.
+fn after_letters(text: Str, letters: Str) -> Str? {
+  var rest = text
+  for letter in letters.chars { rest = try rest.trim_start().strip_prefix("{letter}") }
+  rest
+}
+
+// Whether a line is a banner but for its spacing, as "S E C R E T" and "SECRET NOFORN" are. One
+// that ends with punctuation is taken for part of a sentence.
+pub fn resembles_banner(line: Str, order: [Caveat]) -> Bool {
+  if line.bytes.any(byte => byte is 'a'..='z') { return false }
+  seen = as_seen(line)
+  if unicode.trim(seen).char_list().last() is some(c) and is_separator(c) { return false }
+  words = spaced_words(seen)
+  unspaced_titles.any(title => {
+    after_letters(words, title) is some(rest)
+      and (rest == " " or rest.starts_with(" ") and starts_with_caveat(rest[1..], order))
+  })
+}
+
 // As in "U.S.", "S. Korea" or "C-130".
 fn starts_with_name(inside: Str) -> Bool {
   (_, rest) = unicode.split_prefix_where(inside, unicode.is_letter)
