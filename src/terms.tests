@@ -20,6 +20,12 @@ test "a term is found however it's typed" {
   expect found(["Straße", "夜鷹"], "STRASSE 作戦夜鷹は") == ["Straße", "夜鷹"]
 }
 
+test "a term is found when a line's end or an invisible character divides it" {
+  text = each("NIGHT-\nJAR", "night\u{ad}\r\n  jar", "Project\u{200b}Nightjar")
+  expect found(["NIGHTJAR"], text) == ["NIGHTJAR"]
+  expect found(["Blue Heron"], each("Blue\u{200b}Heron", "Blue-\nHer-\non")) == ["Blue Heron"]
+}
+
 test "part of a word isn't a term" {
   expect found(["ace", "unit 7"], "Peace, aces and unit 77") == []
   expect found([], "anything") == []
