@@ -93,3 +93,43 @@ test "a term needs the highest level that it's listed at" (listed: List<(Word, L
     expect terms.found_in(word.text).map(term => Int(term.level)).first() == highest
   }
 }
+
+// What may follow a letter, and how a reader may take it.
+table Joint   | text: Str  | may_join: Bool | may_divide: Bool {
+  nothing     | ""         | true           | false
+  soft_hyphen | "\u{ad}"   | true           | false
+  space       | " "        | false          | true
+  line        | "\n"       | false          | true
+  hyphen      | "-"        | false          | true
+  dash        | " -\n"     | false          | true
+  hyphenated  | "-\r\n  "  | true           | true
+  soft_broken | "\u{ad}\n" | true           | true
+  zero_width  | "\u{200b}" | true           | true
+}
+
+type Letters = List<(Bool, Joint)> where it.size <= 7
+
+// Every way to read the letters as words, with a space around each word.
+fn readings(letters: Letters) -> List<Text> {
+  var all: List<Text> = [" "]
+  for (is_a, joint) in letters {
+    letter = if is_a { "a" } else { "b" }
+    var longer = List<Text>()
+    for start in all {
+      if joint.may_join { longer.push("{start}{letter}") }
+      if joint.may_divide { longer.push("{start}{letter} ") }
+    }
+
+    all = longer
+  }
+
+  all.map(reading => "{reading} ")
+}
+
+test "a term is found just if some way of reading the text has it" (letters: Letters) {
+  listed: List<Str> = ["a", "aa", "ab", "a b", "b a", "aab", "a ab", "ab a", "a a a"]
+  text = letters.map(((is_a, joint)) => "{if is_a { "a" } else { "b" }}{joint.text}").join("")
+  all = readings(letters)
+  expected = listed.filter(term => all.any(reading => reading.contains(" {term} ")))
+  expect found(listed, text).sorted() == expected.sorted().map(term => "{term}")
+}
