@@ -48,8 +48,8 @@
 - Caveats may be typed in any order, by either name, and at any level. Their names are made of
   capitals, digits, hyphens, commas and spaces, so each `REL TO …` list is a caveat of its own.
 - Terms match whatever their case and accents, and whatever spaces, line breaks or punctuation stand
-  between their words. A word that's hyphenated across lines counts as two. A term that's listed
-  twice needs the higher level.
+  between their words. A hyphen at a line's end, or an invisible character, is read both as joining
+  a word and as dividing two. A term that's listed twice needs the higher level.
 - Any whole line of the form `#>> ERROR: … <<#` with no other `<` is an error line, whoever typed it.
   Any other line with either mark is an error, so a damaged one is neither dropped nor saved.
 - Saving puts one blank line between each banner and the body, keeps each line's LF or CR LF, and

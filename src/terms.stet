@@ -6,15 +6,26 @@ import ./markings { Level }
 
 pub data Term { text: Text, level: Level }
 
-// The searcher's needles are the terms' search forms, in the same order.
-pub type TermList { terms: List<Term>, searcher: multi_search.Searcher }
+// What's between two letters. A reader may take a doubtful gap for either of the others.
+type Gap = joined | doubtful | divided
+
+// A text's letters and digits, without case or accents. `gaps` has what's before each of their
+// bytes, and then what's after the last.
+data Spelling { letters: Text, gaps: List<Gap> }
+
+data Entry { term: Term, gaps: List<Gap> }
+
+// The searcher looks for letters alone. For each of its needles, `entries` has the terms with those
+// letters.
+pub type TermList { entries: List<List<Entry>>, searcher: multi_search.Searcher }
 
 pub type BadList = has_no_words(Text) | too_large
 
-fn is_ignored(c: Char) -> Bool {
-  is_accent = c is '\u{300}'..='\u{36f}'
-  is_accent or unicode.is_default_ignorable(c)
-}
+const soft_hyphen: Char = '\u{ad}'
+
+fn is_hyphen(c: Char) -> Bool { c == soft_hyphen or c is '-' | '\u{2010}' | '\u{2011}' }
+
+fn is_accent(c: Char) -> Bool { c is '\u{300}'..='\u{36f}' }
 
 // These scripts put no spaces between words, so a word may start or end at any of their characters.
 fn is_unspaced(c: Char) -> Bool {
@@ -27,61 +38,92 @@ fn is_in_word(c: Char) -> Bool {
     or unicode.category(c) is :nonspacing_mark | :spacing_mark
 }
 
-fn end_word(edit form: Text) {
-  if not form.ends_with(" ") { form.push(' ') }
-}
-
 // This comes before normalizing, which would turn a symbol such as ™ into letters of the word that
 // it follows.
 fn symbols_to_spaces(text: Str) -> Text {
   var plain = ""
   for c in text.chars {
-    plain.push_char(if is_in_word(c) or is_ignored(c) { c } else { ' ' })
+    plain.push_char(if is_in_word(c) or unicode.is_default_ignorable(c) { c } else { ' ' })
   }
 
   plain
 }
 
-// Returns the text's words with one space around each, so that "Blue-Héron!" is " blue heron ".
-// One such form is inside another just where whole words match.
-fn search_form(text: Str) -> Text {
-  var form = " "
-  for c in unicode.fold_full(unicode.nfkd(symbols_to_spaces(text))).chars {
-    if is_ignored(c) { continue }
-    if not is_in_word(c) {
-      end_word(edit form)
-    } else if is_unspaced(c) {
-      end_word(edit form)
-      form.push_char(c)
-      end_word(edit form)
+// Joins the lines. A hyphen that ends one becomes a zero-width space, as it may be inside a word.
+fn unwrapped(text: Str) -> Text {
+  var joined = ""
+  for line in text.split('\n') {
+    (start, hyphens) = unicode.split_suffix_where(unicode.trim(line), is_hyphen)
+    joined.add(start)
+    joined.add(if hyphens.char_count() == 1 { "\u{200b}" } else { " " })
+  }
+
+  joined
+}
+
+fn Spelling.of(text: Str) -> Spelling {
+  var letters = "", gaps = List<Gap>(), gap = Gap.divided
+  for c in unicode.fold_full(unicode.nfkd(symbols_to_spaces(unwrapped(text)))).chars {
+    if is_accent(c) or c == soft_hyphen { continue }
+    if unicode.is_default_ignorable(c) {
+      if gap == :joined { gap = :doubtful }
+    } else if not is_in_word(c) {
+      gap = :divided
     } else {
-      form.push_char(c)
+      stands_alone = is_unspaced(c)
+      letters.push_char(c)
+      gaps.push(if stands_alone { :divided } else { gap })
+      gaps.grow_to(letters.size, :joined)
+      gap = if stands_alone { :divided } else { :joined }
     }
   }
 
-  end_word(edit form)
-  form
+  gaps.push(:divided)
+  Spelling { letters, gaps }
+}
+
+// Whether the same letters can be read as the same words.
+fn can_read_alike(gaps: [Gap], others: [Gap]) -> Bool {
+  for at, gap in gaps {
+    if gap != others[at] and gap != :doubtful and others[at] != :doubtful { return false }
+  }
+
+  true
 }
 
 // A term that's listed twice, however it's spelled, needs the higher of its levels.
 pub fn TermList.new(listed: [Term]) -> TermList {
-  var by_form = Map<Text, Term>()
+  var by_letters = Map<Text, List<Entry>>()
   for term in listed {
-    form = search_form(term.text)
-    if form.is_blank() { fail BadList.has_no_words(term.text) }
-    edit kept = by_form.get_or_insert(form, term)
-    if kept.level.is_below(term.level) { kept = term }
+    spelling = Spelling.of(term.text)
+    if spelling.letters.is_empty() { fail BadList.has_no_words(term.text) }
+    edit entries = by_letters.get_or_insert(spelling.letters, [])
+    if edit entries.first_where(entry => entry.gaps == spelling.gaps) is some(kept) {
+      if kept.term.level.is_below(term.level) { kept.term = term }
+    } else {
+      entries.push(Entry { term, gaps: spelling.gaps })
+    }
   }
 
-  forms = by_form.keys()
-  searcher = multi_search.compile(forms.map(form => form.bytes), :overlapping, ignore_case: false)
-    else fail BadList.too_large
-  TermList { terms: by_form.values(), searcher }
+  needles = by_letters.keys()
+  searcher = multi_search.compile(
+    needles.map(needle => needle.bytes),
+    :overlapping,
+    ignore_case: false,
+  ) else fail BadList.too_large
+  TermList { entries: by_letters.values(), searcher }
 }
 
 // Returns each term that's in the text, once, including those that overlap another.
 pub fn TermList.found_in(self, text: Str) -> List<Term> {
-  var found = Set<Int>()
-  @searcher.each_end(search_form(text), (_, index) => { _ = found.add(index) })
-  found.keys().map(index => @terms[index])
+  spelling = Spelling.of(text)
+  var found = Set<(Int, Int)>()
+  @searcher.each_end(spelling.letters, (end, needle) => {
+    gaps = spelling.gaps[end - Int(@searcher.needle_size(needle))..=end]
+    for at, entry in @entries[needle] {
+      if can_read_alike(entry.gaps, gaps) { _ = found.add((needle, at)) }
+    }
+  })
+
+  found.keys().map(((needle, at)) => @entries[needle][at].term)
 }

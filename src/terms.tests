@@ -54,15 +54,15 @@ table Word | text: Str {
   ab       | "ab"
 }
 
-table Gap | text: Str {
-  space   | " "
-  line    | "\n  "
-  comma   | ", "
+table Divider | text: Str {
+  space       | " "
+  line        | "\n  "
+  comma       | ", "
 }
 
 test "the search finds what comparing word by word does" (
   phrases: List<(Word, List<Word>)>,
-  words: List<(Word, Gap)>,
+  words: List<(Word, Divider)>,
 ) {
   var listed = List<Text>(), expected = Set<Text>()
   plain = words.map(((word, _)) => word)
