@@ -26,6 +26,19 @@ test "a term is found when a line's end or an invisible character divides it" {
   expect found(["Blue Heron"], each("Blue\u{200b}Heron", "Blue-\nHer-\non")) == ["Blue Heron"]
 }
 
+test "a term is found with or without marks that aren't separate accents" {
+  (marked, plain) = each(
+    ("Łódź", "LODZ"),
+    ("Tromsø", "Tromso"),
+    ("Đà Nẵng", "Da Nang"),
+    ("Diyarbakır", "DIYARBAKIR"),
+    ("O\u{2bc}Brien", "O'Brien"),
+    ("\u{635}\u{64e}\u{642}\u{652}\u{631}", "\u{635}\u{642}\u{631}"),
+  )
+  expect found([marked], plain) == [marked]
+  expect found([plain], marked) == [plain]
+}
+
 test "part of a word isn't a term" {
   expect found(["ace", "unit 7"], "Peace, aces and unit 77") == []
   expect found([], "anything") == []
