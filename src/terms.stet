@@ -1,5 +1,6 @@
 // Finds the office's sensitive terms in a paragraph. A term is matched as whole words, whatever
 // their case and accents, and whatever spaces, line breaks or punctuation stand between them.
+import text_search
 import unicode
 import extra/multi_search
 import ./markings { Level }
@@ -22,6 +23,7 @@ pub type TermList { entries: List<List<Entry>>, searcher: multi_search.Searcher 
 pub type BadList = has_no_words(Text) | too_large
 
 const soft_hyphen: Char = '\u{ad}'
+const zero_width_space: Char = '\u{200b}'
 
 fn is_hyphen(c: Char) -> Bool { c == soft_hyphen or c is '-' | '\u{2010}' | '\u{2011}' }
 
@@ -39,11 +41,15 @@ fn is_in_word(c: Char) -> Bool {
 }
 
 // This comes before normalizing, which would turn a symbol such as ™ into letters of the word that
-// it follows.
+// it follows. An invisible character becomes a zero-width space, which folding keeps.
 fn symbols_to_spaces(text: Str) -> Text {
   var plain = ""
   for c in text.chars {
-    plain.push_char(if is_in_word(c) or unicode.is_default_ignorable(c) { c } else { ' ' })
+    if not unicode.is_default_ignorable(c) {
+      plain.push_char(if is_in_word(c) { c } else { ' ' })
+    } else if c != soft_hyphen {
+      plain.push_char(zero_width_space)
+    }
   }
 
   plain
@@ -55,7 +61,7 @@ fn unwrapped(text: Str) -> Text {
   for line in text.split('\n') {
     (start, hyphens) = unicode.split_suffix_where(unicode.trim(line), is_hyphen)
     joined.add(start)
-    joined.add(if hyphens.char_count() == 1 { "\u{200b}" } else { " " })
+    joined.push_char(if hyphens.char_count() == 1 { zero_width_space } else { ' ' })
   }
 
   joined
@@ -63,9 +69,12 @@ fn unwrapped(text: Str) -> Text {
 
 fn Spelling.of(text: Str) -> Spelling {
   var letters = "", gaps = List<Gap>(), gap = Gap.divided
-  for c in unicode.fold_full(unicode.nfkd(symbols_to_spaces(unwrapped(text)))).chars {
-    if is_accent(c) or c == soft_hyphen { continue }
-    if unicode.is_default_ignorable(c) {
+  normal = unicode.fold_full(unicode.nfkd(symbols_to_spaces(unwrapped(text))))
+
+  // This folds the letters that normalizing leaves whole, such as ø and ł, but composes й again.
+  for c in unicode.nfd(text_search.fold(normal)).chars {
+    if is_accent(c) { continue }
+    if c == zero_width_space {
       if gap == :joined { gap = :doubtful }
     } else if not is_in_word(c) {
       gap = :divided

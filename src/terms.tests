@@ -23,12 +23,14 @@ test "a term is found however it's typed" {
 test "a term is found when a line's end or an invisible character divides it" {
   text = each("NIGHT-\nJAR", "night\u{ad}\r\n  jar", "Project\u{200b}Nightjar")
   expect found(["NIGHTJAR"], text) == ["NIGHTJAR"]
-  expect found(["Blue Heron"], each("Blue\u{200b}Heron", "Blue-\nHer-\non")) == ["Blue Heron"]
+  expect found(["Blue Heron"], each("Blue\u{200b}Heron", "Blue\u{200e}Heron", "Blue-\nHer-\non"))
+    == ["Blue Heron"]
 }
 
 test "a term is found with or without marks that aren't separate accents" {
   (marked, plain) = each(
     ("Łódź", "LODZ"),
+    ("Андрей", "Андреи"),
     ("Tromsø", "Tromso"),
     ("Đà Nẵng", "Da Nang"),
     ("Diyarbakır", "DIYARBAKIR"),
