@@ -206,6 +206,28 @@ test "text that a full disk won't take is printed" with scenarios {
   })
 }
 
+test "a saved cable leaves no copy and exits with 0, though nobody reads the output"
+    with scenarios {
+  with_officer(["(S) a"], () => {
+    process = start_command("out/c")
+    process.close_output()
+    expect process.wait_for_exit(1m) == 0
+    expect read_file("out/c") == secret_cable
+    expect files_beside_cable() == ["c"]
+  })
+}
+
+test "text that neither the disk nor the output will take goes to standard error" with scenarios {
+  with_officer(["(S) a"], () => {
+    process = start_command("out/c")
+    process.close_output()
+    _ = tasks.sleep(500ms)
+    set_disk_fault(:full)
+    expect process.wait_for_exit(1m) == 2
+    expect process.stderr().ends_with("\n(S) a\n")
+  })
+}
+
 // This editor saves a draft with no marking, and mends it once it's reopened. It prints each edit
 // that it has saved.
 fn steady_editor(_name: Str) -> u8 {
