@@ -121,6 +121,9 @@ fn tell_where_text_is(kept: Backup) {
 fn edit_cable(options: Options) -> u8 {
   claim if succeeds { (result == 0) == (Snapshot.replace_if_unchanged returned _) }
 
+  // Console ends the program if its output is closed, which would cut the run short.
+  claim never uses Console except [io.write_stdout]
+
   rules = load_office(options)
   path = options.cable.path()
   before = file_changes.snapshot(path)
