@@ -58,7 +58,7 @@
 - An empty draft, or an editor that exits with an error, saves nothing.
 - Drafts stay in the cable's folder. They, and new cables, can be read only by their owner.
 - Each edit is kept in CABLE.draft-N once the editor closes, and the run removes that file if it saves
-  the cable. If the disk won't take the text, it's printed. A run that's killed while the editor is
+  the cable. If the disk won't take the text, it's printed, on standard error if need be. A run that's killed while the editor is
   open also leaves the editor's `tmp-…-draft.txt`. A kill in the instant after the editor closes can
   lose that one edit.
 - `--from` replaces whatever the cable holds now, and never removes the file that it names.

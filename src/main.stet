@@ -83,6 +83,11 @@ fn starting_text(options: Options, before: Snapshot) -> Text {
 
 fn tell(message: Str) { io.print_error("cablemark: {message}") }
 
+// Uses standard error if the output is closed or full.
+fn print(text: Str) {
+  io.write_stdout("{text}\n") catch _ { io.print_error(text) }
+}
+
 fn report(exit_code: u8, message: Str) -> u8 {
   tell(message)
   exit_code
@@ -112,7 +117,7 @@ fn report_stop(stop: session.Stop) -> u8 {
 fn tell_where_text_is(kept: Backup) {
   if kept.failure is some(failure) {
     tell("your text is printed here, since it couldn't be kept in a file: {failure}")
-    Console.print(kept.text)
+    print(kept.text)
   } else if kept.file is some(file) {
     tell("your text is in {file}. To go on with it, name that after --from")
   }
@@ -134,7 +139,7 @@ fn edit_cable(options: Options) -> u8 {
   {
     cable = session.edit_until_passed(edit kept, rules, folder)
     before.replace_if_unchanged(path, cable.text)
-    Console.print("Saved {options.cable.text()} as {cable.banner.banner_text()}")
+    print("Saved {options.cable.text()} as {cable.banner.banner_text()}")
   } catch e {
     exit_code = match e {
       session.Stop(stop) => report_stop(stop)
