@@ -19,11 +19,13 @@ pub fn Backup.new(cable: Path, start: Str) -> Backup {
   Backup { cable, text: start }
 }
 
+fn draft_name(cable: Path, number: Int) -> Path { "{cable}.draft-{number}" }
+
 fn save_under_free_name(cable: Path, text: Str) -> Path {
   var number = 0
   loop {
     number += 1
-    file: Path = "{cable}.draft-{number}"
+    file = draft_name(cable, number)
     io.save_new(file, text) catch io.Error { reason: :exists, .. } { continue }
     return file
   }
@@ -49,6 +51,17 @@ pub fn Backup.keep(edit self, text: Str) {
         or any io.save_new(to, written) returned _ { to == file and written == text.bytes })
   }
 
+  claim if @failure is not none { io.save failed _ or io.save_new failed _ }
+
+  // It only overwrites the backup's file, and that's one that it made under a free name.
+  claim never uses files except [io.save, io.save_new]
+  claim before io.save(to, _, _) { old @file == some(to) }
+  claim before io.save_new(to, _, _) {
+    any number in 1..=Int.max_value() { to == draft_name(old @cable, number) }
+  }
+
+  claim @file == old @file or any io.save_new(to, _) returned _ { @file == some(to) }
+
   if text == @text and @failure is none { return }
   @text = text
   @failure = none
@@ -56,5 +69,8 @@ pub fn Backup.keep(edit self, text: Str) {
 }
 
 pub fn Backup.discard(self) {
+  claim never uses files except [io.remove]
+  claim before io.remove(removed, _) { @file == some(removed) }
+
   if @file is some(file) { io.remove(file) }
 }
