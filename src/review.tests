@@ -82,6 +82,7 @@ test "a paragraph with an unknown marking doesn't pass as part of the one above"
   marking = each("(D)", "(TD)", "(SBU)", "(NATO SECRET)", "(c)", "C)", "S//NF")
   expect problems_in("(U) One.\n{marking} Two.") is [(1, _)]
   expect problems_in("(C) One.\n(D) Two.") == [(1, :unknown_marking("D"))]
+  expect problems_in("(U) THE DOCUMENT(S).\n(T) TWO.") == [(1, :unknown_marking("T"))]
 }
 
 test "a list, or a sentence that's wrapped before a bracket, stays one paragraph" {

@@ -222,11 +222,14 @@ fn leading_label(line: Str) -> Text? {
 }
 
 // The letters that stand as "(a)" does anywhere in the lines, or as "a)" does at the start of one.
+// A level isn't counted, or "DOCUMENT(S)" would make a list item of (T).
 fn list_letters(lines: [Str]) -> Set<Int> {
   var letters = Set<Int>()
   for line in lines {
     for piece in line.trim_start().split('(') {
-      if piece.get(1) == ')' { _ = letters.add(Int(piece[0])) }
+      if piece.get(1) == ')' and Level.from_short(piece[..1]) is none {
+        _ = letters.add(Int(piece[0]))
+      }
     }
   }
 
