@@ -228,6 +228,15 @@ test "text that neither the disk nor the output will take goes to standard error
   })
 }
 
+test "text that has no backup is printed before the draft reopens" with scenarios {
+  with_officer(["a"], () => {
+    // This leaves no room in a name for ".draft-1".
+    process = start_command("out/{"c".repeat(250)}")
+    wait_for(10s, () => read_file("shown/2") is not none)
+    expect process.stdout() == "a\n"
+  })
+}
+
 // This editor saves a draft with no marking, and mends it once it's reopened. It prints each edit
 // that it has saved.
 fn steady_editor(_name: Str) -> u8 {
