@@ -9,6 +9,7 @@ import user
 import ./backup { Backup }
 import ./error_lines
 import ./office { Office }
+import ./output { print, print_unkept, tell }
 import ./review
 import ./session
 
@@ -81,13 +82,6 @@ fn starting_text(options: Options, before: Snapshot) -> Text {
   bytes.utf8() else fail io.error(options.cable.path(), :not_utf8)
 }
 
-fn tell(message: Str) { io.print_error("cablemark: {message}") }
-
-// Uses standard error if the output is closed or full.
-fn print(text: Str) {
-  io.write_stdout("{text}\n") catch _ { io.print_error(text) }
-}
-
 fn report(exit_code: u8, message: Str) -> u8 {
   tell(message)
   exit_code
@@ -116,8 +110,7 @@ fn report_stop(stop: session.Stop) -> u8 {
 
 fn tell_where_text_is(kept: Backup) {
   if kept.failure is some(failure) {
-    tell("your text is printed here, since it couldn't be kept in a file: {failure}")
-    print(kept.text)
+    print_unkept(kept.text, failure)
   } else if kept.file is some(file) {
     tell("your text is in {file}. To go on with it, name that after --from")
   }

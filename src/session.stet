@@ -5,6 +5,7 @@ import ./backup { Backup }
 import ./error_lines { Note }
 import ./layout
 import ./office { Office }
+import ./output
 import ./review { Cable }
 
 // Why a session ended with no cable.
@@ -41,6 +42,13 @@ fn open_editor(shown: Str, folder: Path, edit kept: Backup) {
 // Starts from the text in `kept`, and keeps each edit there. The editor works on a temporary file
 // in `folder`.
 pub fn edit_until_passed(edit kept: Backup, office: Office, folder: Path) -> Cable {
+  // A draft never reopens while the last edit is only in memory.
+  claim before open_editor(_, _, held) {
+    open_editor never called
+      or held.failure is none
+      or any output.print(printed) returned _ { printed == held.text }
+  }
+
   open_editor(kept.text, folder, edit kept)
   loop {
     invariant is_last_edit(kept.text)
