@@ -60,6 +60,7 @@ pub fn edit_until_passed(edit kept: Backup, office: Office, folder: Path) -> Cab
     }
 
     notes = findings.map(found => Note { line: found.line, message: found.problem.message(office) })
+    if kept.failure is some(failure) { output.print_unkept(text, failure) }
     open_editor(error_lines.insert(text, notes), folder, edit kept)
 
     // This is how the officer gives up, and it keeps an editor that doesn't wait from looping.
