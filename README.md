@@ -48,10 +48,13 @@ Of the text that's saved:
 - No line has an error line's opening or closing mark.
 
 Of a run:
-- Removing the error lines from a reopened draft gives back exactly your last edit.
-- Nothing is written but the cable, the editor's file and the backup.
+- Removing the error lines from a reopened draft gives back exactly your last edit. That edit is
+  what the editor saved, read as UTF-8, less a byte order mark and any line in the form of an error.
+- Nothing is written but the cable, the editor's file and the backup. The backup is a new file that
+  the run made, and it overwrites and removes no other.
 - Each changed text is written to the backup before it's checked, unless that write fails. The backup
-  is only removed once the cable is saved.
+  is only removed once the cable is saved. If the write failed, the text is sent to be printed before
+  the draft reopens.
 - The save is told to go ahead only if the cable is as it was before the editor first opened.
 
 The proofs say what holds if a cable is saved, and not that one ever is. They trust Stet's libraries
@@ -59,10 +62,12 @@ to run the editor, read JSON, handle Unicode and write files.
 
 ## What's only tested
 - Finding the terms, and reading the office's file.
-- Telling a mistyped marking from ordinary text, and a blank line from one with text.
-- Noticing a marking in mid-line, a banner in the wrong place, or a character that was lost.
+- Telling a mistyped or unknown marking from ordinary text, and a blank line from one with text.
+- Noticing a marking in mid-line, a caveat outside its marking, a banner in the wrong place, a control
+  character, or a character that was lost.
 - That a correct draft passes, and that each error is in the right place.
-- That the editor first shows the file that you named, and that the cable is saved under its name.
+- That the editor first shows the file that you named, and that the cable and the backup are saved
+  under their names.
 - That your text survives a failed editor, a kill, a power cut, a failing disk or a second officer's
   save, within the limits that NOTES.md gives.
 
